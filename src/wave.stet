@@ -1,0 +1,90 @@
+// A small integer model of sound in a slice of rock. A cell's number is `row * width + column`.
+//
+// Each step rounds, and the edges soak up what reaches them, so a step can't be undone. That's why
+// earlier states have to be stored or recomputed.
+
+pub const width = 80
+pub const height = 40
+pub const cell_count = width * height
+
+// This many cells along each edge absorb the wave, so that it doesn't echo off the model's sides.
+pub const margin = 8
+
+// Shots are fired, and echoes recorded, along the first row below the margin.
+pub const surface = margin * width
+
+// Stiffness and damping are fractions of this.
+const scale = 256
+
+// A geologist models `uniform` rock. The echoes come from the layers that the real rock also has.
+pub type Rock = uniform | layered
+
+pub type Cells = List<Int> where it.size == cell_count
+
+// The pressure in each cell, after the latest step and after the one before it.
+pub type Wave { pub readonly now: Cells, pub readonly before: Cells }
+
+// A level layer that's broken by a fault, above a dipping one.
+fn is_in_layer(cell: Size) -> Bool {
+  row = cell / width
+  column = cell % width
+  row == (if column < 44 { 16 } else { 19 }) or row == 29 - column / 20
+}
+
+// The square of the wave's speed. The model is only stable while it's well below half of `scale`.
+fn stiffness(rock: Rock, cell: Size) -> u8 {
+  if rock is :layered and is_in_layer(cell) { 60 } else { 96 }
+}
+
+fn damping(cell: Size) -> u8 {
+  row = cell / width
+  column = cell % width
+  from_edge = min(min(row, height - 1 - row), min(column, width - 1 - column))
+  if 0 <= from_edge < margin { u8(12 * (margin - from_edge)) } else { 1 }
+}
+
+// The wave equation for one cell. `around` is the total pressure in its four neighbors.
+pub spec fn next_pressure(rock: Rock, cell: Int, now: Int, before: Int, around: Int) -> Int {
+  if not (width <= cell < cell_count - width) { return 0 }
+  force = stiffness(rock, cell) * (around - 4 * now) - damping(cell) * (now - before)
+  2 * now - before + force / scale
+}
+
+pub fn Wave.at_rest() -> Wave {
+  claim every cell in 0..cell_count { result.now[cell] == 0 and result.before[cell] == 0 }
+
+  Wave { now: List.filled(cell_count, 0), before: List.filled(cell_count, 0) }
+}
+
+// Takes one step, and adds `push[column]` to each cell of the surface. The top and bottom rows stay
+// at zero. A row's last cell touches the next row's first, which is harmless deep in the margin.
+pub fn Wave.advance(edit self, rock: Rock, push: [Int]) {
+  require push.size == width
+  claim @before == old @now
+  claim every cell in 0..cell_count { @now[cell] == stepped(old self, rock, push, cell) }
+
+  var next = List.filled(cell_count, 0)
+  for cell in width..cell_count - width {
+    invariant next.size == cell_count
+    invariant every at in 0..cell_count {
+      next[at] == if at < cell { stepped(self, rock, push, at) } else { 0 }
+    }
+
+    now = @now[cell]
+    before = @before[cell]
+    around = @now[cell - 1] + @now[cell + 1] + @now[cell - width] + @now[cell + width]
+    force = stiffness(rock, cell) * (around - 4 * now) - damping(cell) * (now - before)
+    pushed = if surface <= cell < surface + width { push[cell - surface] } else { 0 }
+    next[cell] = 2 * now - before + force / scale + pushed
+  }
+
+  @before = replace(edit @now, next)
+}
+
+pub spec fn stepped(wave: Wave, rock: Rock, push: [Int], cell: Int) -> Int {
+  if not (width <= cell < cell_count - width) { return 0 }
+  now = wave.now
+  around = now[cell - 1] + now[cell + 1] + now[cell - width] + now[cell + width]
+  pushed = if surface <= cell < surface + width { push.get(cell - surface) else 0 } else { 0 }
+  next_pressure(rock, cell, now[cell], wave.before[cell], around) + pushed
+}
