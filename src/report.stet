@@ -1,0 +1,43 @@
+// Turns results into the text that the command prints.
+import codec
+import sha256
+import ./wave { Cells, height, margin, width }
+
+const shades = " .:-=+*#%@"
+
+// The rows and columns that are drawn. The margins aren't rock, and the first rows below the
+// surface only show the glare of the shots.
+const first_row = margin + 4
+const end_row = height - margin
+
+// Every integer of the image, with a line for each row.
+pub fn numbers(image: Cells) -> Text {
+  var text = ""
+  for row in image.chunks(width) { text.add(row.map(value => "{value}").join(" ") + "\n") }
+  text
+}
+
+// The start of the SHA-256 of `numbers`, for comparing one run with another.
+pub fn checksum(image: Cells) -> Text { codec.hex(sha256.sha256(numbers(image))[..8]) }
+
+// Draws the reflectors. Echoes fade with depth, so deeper rows are amplified, as is usual.
+pub fn picture(image: Cells) -> Text {
+  rows = List.filled_by(end_row - first_row, at => strengths(image, first_row + at))
+  strongest = rows.flat_map(row => row).max() else panic("the picture has cells")
+  edge = "+" + "-".repeat(width - 2 * margin) + "+\n"
+
+  var text = copy edge
+  for row in rows {
+    text.add("|")
+    for strength in row { text.push(shades[strength * shades.size / (strongest + 1)]) }
+    text.add("|\n")
+  }
+
+  text + edge
+}
+
+// The layers are softer than the rock around them, which makes the image positive there.
+fn strengths(image: Cells, row: Size) -> List<Int> {
+  shown = image[row * width + margin..(row + 1) * width - margin]
+  shown.map(value => max(value, 0) * (row - margin))
+}
