@@ -4,3 +4,13 @@ pub type Ms = Size
 
 // One step of the forward wave, on any node.
 pub const step_ms = 10
+
+// What a snapshot's size adds to its message's delay, within a rack of nodes and between racks.
+pub const near_transfer_ms = 4
+pub const far_transfer_ms = 12
+
+// What the nodes know about their network: a message takes from `latency` to twice that.
+pub data Timing { latency: Ms }
+
+// What a node expects of a peer until it has fetched from it.
+pub fn Timing.usual_fetch(self) -> Ms { 3 * @latency + near_transfer_ms }

@@ -1,0 +1,190 @@
+// The rules that every node follows to lend its slots: fill them with the steps that it's asked
+// for, each from the cheapest snapshot that it knows of, and give a copy to whoever asks.
+import ./messages { Envelope, Location, Orders, Outbox, Status, imager_id }
+import ./snapshot { Snapshot }
+import ./sources { NodeId, Source }
+import ./timing { Ms, Timing, step_ms }
+
+data Fetch { from: Location, started_at: Ms }
+
+type Content = awaited(Fetch) | filled(Snapshot)
+
+// A stretch is computed in place, in the slot that will keep its last step. So a node has no
+// snapshots outside its slots, and one that arrives with no slot waiting for it is dropped.
+data Slot { target: Size, content: Content, worked_ms: Ms = 0 }
+
+fn Slot.step(self) -> Size? {
+  if @content is :filled(snapshot) { snapshot.step } else { none }
+}
+
+fn Slot.is_finished(self) -> Bool { @step() == @target }
+
+fn Slot.needs_work(self) -> Bool { @step() is some(step) and step < @target }
+
+pub type Holder {
+  pub readonly id: NodeId,
+  pub readonly capacity: Size,
+  timing: Timing,
+  slots: List<Slot> = [],
+  known: List<Location> = [],
+  ordered_at: Ms = 0,
+  fetch_times: Map<NodeId, Ms> = Map(),
+  reported: List<Size> = [],
+}
+  // No node exceeds its snapshot slots.
+  claim @slots.size <= @capacity
+  claim every method { @capacity == old @capacity }
+
+pub fn Holder.new(id: NodeId, capacity: Size, timing: Timing) -> Holder {
+  claim result.capacity == capacity
+
+  Holder { id, capacity, timing }
+}
+
+pub fn Holder.slots_in_use(self) -> Size { @slots.size }
+
+pub fn Holder.snapshot(self, step: Size) -> read Snapshot? {
+  claim if result is some(snapshot) { snapshot.step == step }
+
+  for slot in @slots {
+    if slot.content is :filled(snapshot) and snapshot.step == step { return snapshot }
+  }
+
+  none
+}
+
+pub fn Holder.status(self, now: Ms) -> Status {
+  Status {
+    sent_at: now,
+    held: @slots.filter_map(slot => if slot.is_finished() { slot.target } else { none }),
+  }
+}
+
+pub fn Holder.receive(edit self, take envelope: Envelope, now: Ms, edit out: Outbox) {
+  match take envelope.message {
+    :orders(orders) => @obey(orders, now, edit out)
+    :fetch(step) => if @snapshot(step) is some(snapshot) {
+      out.send(@id, envelope.from, :snapshot(snapshot))
+    }
+    :snapshot(snapshot) => @accept(envelope.from, snapshot, now)
+    :status(_) => panic("a status only goes to the imager's planner")
+  }
+}
+
+pub fn Holder.obey(edit self, orders: Orders, now: Ms, edit out: Outbox) {
+  if orders.sent_at < @ordered_at { return }
+  @ordered_at = orders.sent_at
+  @known = orders.known
+
+  // A fetch starts over if its snapshot is no longer where it was.
+  @slots.retain(slot => {
+    is_in_vain = slot.content is :awaited(fetch) and not orders.known.has(fetch.from)
+    orders.wanted.has(slot.target) and not is_in_vain
+  })
+
+  for target in orders.wanted {
+    if @slots.size < @capacity and not @slots.any(slot => slot.target == target) {
+      @slots.push(@start_stretch(target, now, edit out))
+    }
+  }
+}
+
+// The estimated time to fill a slot from a snapshot of this step, which is on this node.
+spec fn Holder.cost_from(self, step: Int, holder: NodeId, target: Int) -> Int {
+  (if holder == @id { 0 } else { @fetch_estimate(holder) }) + (target - step) * step_ms
+}
+
+spec fn Holder.cost_of(self, slot: Slot) -> Int {
+  match slot.content {
+    :filled(snapshot) => @cost_from(snapshot.step, @id, slot.target)
+    :awaited(fetch) => @cost_from(fetch.from.step, fetch.from.holder, slot.target)
+  }
+}
+
+fn Holder.start_stretch(self, target: Size, now: Ms, edit out: Outbox) -> Slot {
+  // It starts at or below its target, from something that it really has or has heard of.
+  claim result.target == target
+  claim match result.content {
+    :filled(snapshot) => snapshot.step <= target
+    :awaited(fetch) => fetch.from.step <= target and @known.has(fetch.from)
+  }
+
+  // Nothing is cheaper: not the wave at rest, one of its own slots, or a peer's snapshot.
+  claim @cost_of(result) <= @cost_from(0, @id, target)
+  claim every slot in @slots {
+    if slot.content is :filled(own) and own.step <= target {
+      @cost_of(result) <= @cost_from(own.step, @id, target)
+    }
+  }
+
+  claim every place in @known {
+    if place.holder != @id and place.step <= target {
+      @cost_of(result) <= @cost_from(place.step, place.holder, target)
+    }
+  }
+
+  source = @cheapest_source(target)
+  out.events.push(:rebuilding(@id, target, source))
+  content: Content = match source.origin {
+    :at_rest => :filled(Snapshot.at_rest(:uniform))
+    :own_slot => :filled(@snapshot(source.step) else panic("it was chosen from the slots"))
+    :peer(holder) => {
+      out.send(@id, holder, :fetch(source.step))
+      :awaited(Fetch { from: Location { step: source.step, holder }, started_at: now })
+    }
+  }
+
+  Slot { target, content }
+}
+
+fn Holder.fetch_estimate(self, peer: NodeId) -> Ms {
+  @fetch_times.get(peer) else @timing.usual_fetch()
+}
+
+fn Holder.cheapest_source(self, target: Size) -> Source {
+  own = @slots.filter_map(slot => slot.step()
+    .map(step => Source { step, origin: :own_slot, fetch_ms: 0 }))
+  remote = @known.filter(place => place.holder != @id).map(place => {
+    Source {
+      step: place.step,
+      origin: :peer(place.holder),
+      fetch_ms: @fetch_estimate(place.holder),
+    }
+  })
+
+  sources.cheapest(own + remote, target)
+}
+
+fn Holder.accept(edit self, peer: NodeId, take snapshot: Snapshot, now: Ms) {
+  from = Location { step: snapshot.step, holder: peer }
+  for at in 0..@slots.size {
+    if @slots[at].content is :awaited(fetch) and fetch.from == from {
+      @fetch_times[peer] = (@fetch_estimate(peer) + now - fetch.started_at) / 2
+      @slots[at].content = :filled(snapshot)
+      return
+    }
+  }
+}
+
+// Spends one millisecond on the latest unfinished step, since that will be consumed first.
+pub fn Holder.work(edit self, edit out: Outbox) {
+  at = @slots.find_max_by(slot => (slot.needs_work(), slot.target)) else return
+  edit slot = @slots[at]
+  if not slot.needs_work() { return }
+  slot.worked_ms += 1
+  if slot.worked_ms == step_ms and edit slot.content is :filled(snapshot) {
+    snapshot.advance()
+    slot.worked_ms = 0
+    out.steps_computed += 1
+  }
+}
+
+// One millisecond in the life of a helper.
+pub fn Holder.tick(edit self, now: Ms, edit out: Outbox) {
+  @work(edit out)
+  status = @status(now)
+  if status.held != @reported {
+    @reported = status.held
+    out.send(@id, imager_id, :status(status))
+  }
+}

@@ -1,0 +1,103 @@
+fn snapshot_of(step: Size) -> Snapshot {
+  var snapshot = Snapshot.at_rest(:uniform)
+  for _ in 0..step { snapshot.advance() }
+  snapshot
+}
+
+// Node 1, with a clock and a record of all that it has sent.
+data Bench { holder: Holder, now: Ms = 0, out: Outbox = Outbox {} }
+
+fn Bench.new(slots: Size) -> Bench { Bench { holder: Holder(1, slots, Timing { latency: 1 }) } }
+
+fn Bench.deliver(edit self, from: NodeId, take message: messages.Message) {
+  @holder.receive(Envelope { from, to: 1, message }, @now, edit @out)
+}
+
+fn Bench.order(edit self, wanted: List<Size>, known: List<Location> = []) {
+  @deliver(imager_id, :orders(Orders { sent_at: @now, wanted, known }))
+}
+
+fn Bench.wait(edit self, ms: Ms) {
+  for _ in 0..ms {
+    @holder.tick(@now, edit @out)
+    @now += 1
+  }
+}
+
+fn Bench.held(self) -> List<Size> { @holder.status(@now).held }
+
+fn Bench.last_source(self) -> Source? {
+  if @out.events.last() is some(:rebuilding(_, _, source)) { source } else { none }
+}
+
+fn Bench.fetches_sent(self) -> Int { @out.envelopes.count(sent => sent.message is :fetch(_)) }
+
+test "it builds what it's asked for, the latest step first, and says so" {
+  var bench = Bench(2)
+  bench.order([2, 3])
+  bench.wait(29)
+  expect bench.held() == []
+  bench.wait(1)
+  expect bench.held() == [3] and bench.holder.snapshot(3) == snapshot_of(3)
+  expect bench.out.envelopes.last()?.message is some(:status(status)) and status.held == [3]
+  bench.wait(100)
+  expect bench.held() == [2, 3] and bench.out.steps_computed == 5
+}
+
+test "it takes on no more than it has slots for, and frees what's no longer wanted" {
+  var bench = Bench(2)
+  bench.order([1, 2, 3])
+  bench.wait(100)
+  expect bench.held() == [1, 2]
+  bench.order([2, 3])
+  bench.wait(10)
+  expect bench.held() == [2, 3] and bench.last_source()?.origin == :own_slot
+}
+
+test "orders that were overtaken are ignored" {
+  var bench = Bench(1)
+  bench.wait(5)
+  bench.order([1])
+  bench.deliver(imager_id, :orders(Orders { sent_at: 4, wanted: [], known: [] }))
+  expect bench.holder.slots_in_use() == 1
+}
+
+test "it fetches a peer's snapshot, and drops any that it didn't ask for" {
+  var bench = Bench(2)
+  bench.order([6], known: [Location { step: 5, holder: 2 }])
+  expect bench.out.envelopes == [Envelope { from: 1, to: 2, message: :fetch(5) }]
+  bench.deliver(2, :snapshot(snapshot_of(4)))
+  expect bench.holder.snapshot(4) is none
+  bench.deliver(2, :snapshot(snapshot_of(5)))
+  bench.deliver(2, :snapshot(snapshot_of(5)))
+  bench.wait(10)
+  expect bench.held() == [6] and bench.out.steps_computed == 1 and bench.holder.slots_in_use() == 1
+}
+
+test "it gives out a copy of what it has, and nothing else" {
+  var bench = Bench(1)
+  bench.order([2])
+  bench.wait(20)
+  bench.out.envelopes.clear()
+  bench.deliver(3, :fetch(1))
+  bench.deliver(3, :fetch(2))
+  expect bench.out.envelopes == [Envelope { from: 1, to: 3, message: :snapshot(snapshot_of(2)) }]
+}
+
+test "once a peer has been slow, it prefers an earlier snapshot on another" {
+  var bench = Bench(2)
+  known: List<Location> = [Location { step: 8, holder: 3 }, Location { step: 9, holder: 2 }]
+  bench.order([10], known)
+  expect bench.last_source() == Source { step: 9, origin: :peer(2), fetch_ms: 7 }
+  bench.wait(41)
+  bench.deliver(2, :snapshot(snapshot_of(9)))
+  bench.order([11], known)
+  expect bench.last_source() == Source { step: 8, origin: :peer(3), fetch_ms: 7 }
+}
+
+test "a fetch starts over if its snapshot has gone" {
+  var bench = Bench(1)
+  bench.order([9], known: [Location { step: 8, holder: 2 }, Location { step: 4, holder: 3 }])
+  bench.order([9], known: [Location { step: 4, holder: 3 }])
+  expect bench.last_source()?.origin == :peer(3) and bench.fetches_sent() == 2
+}

@@ -1,0 +1,39 @@
+// All that the nodes say to each other. Orders and statuses give the whole picture and not a
+// change, so a later one makes up for any that were lost or overtaken.
+import ./snapshot { Snapshot }
+import ./sources { NodeId, Source }
+import ./timing { Ms }
+
+// This node runs the backward pass and plans the snapshots. The others are its helpers.
+pub const imager_id: NodeId = 0
+
+pub data Location { step: Size, holder: NodeId }
+
+pub data Orders {
+  sent_at: Ms,
+  wanted: List<Size>,     // The steps that the node should hold, and no others.
+  known: List<Location>,  // The finished snapshots that it can build them from.
+}
+
+pub data Status {
+  sent_at: Ms,
+  held: List<Size>,  // The wanted steps that it has finished.
+}
+
+pub type Message = orders(Orders) | status(Status) | fetch(step: Size) | snapshot(Snapshot)
+
+pub data Envelope { from: NodeId, to: NodeId, message: Message }
+
+// What a node tells the user. No other node sees these.
+pub type Event = rebuilding(node: NodeId, target: Size, source: Source)
+
+// A node's only way to affect anything outside itself.
+pub data Outbox {
+  envelopes: List<Envelope> = [],
+  events: List<Event> = [],
+  steps_computed: Size = 0,
+}
+
+pub fn Outbox.send(edit self, from: NodeId, to: NodeId, take message: Message) {
+  @envelopes.push(Envelope { from, to, message })
+}
