@@ -1,0 +1,130 @@
+// The imager's plan of which node holds which step. It only learns what has happened from the
+// nodes' statuses, so it may be behind.
+import ./messages { Location, Orders, imager_id }
+import ./sources { NodeId }
+import ./spacing
+import ./timing { Ms }
+
+// A snapshot is only ordered once the one below it is built, so that their work isn't done twice.
+type Stage = waiting | ordered | built
+
+// A planned snapshot. `room` is how many slots may be used to reverse the gap above it.
+data Mark { step: Size, holder: NodeId, room: Size, stage: Stage = :waiting }
+
+// The unplanned steps just above `base`. A mark in it would be inserted at `index`.
+data Gap { index: Size, base: Size, length: Size, room: Size }
+
+pub type Plan {
+  slots_per_node: Size,
+  lenders: List<NodeId>,
+  cursor: Size,            // The step that the backward pass needs next.
+  marks: List<Mark> = [],  // In ascending order of their steps.
+}
+
+// The imager keeps its own slots for the steps that it's about to consume, unless it's alone.
+fn lenders_among(helpers: [NodeId]) -> List<NodeId> {
+  if helpers.is_empty() { [imager_id] } else { helpers }
+}
+
+pub fn Plan.new(steps: Size, slots_per_node: Size, helpers: [NodeId]) -> Plan {
+  require slots_per_node >= 1
+
+  Plan { slots_per_node, lenders: lenders_among(helpers), cursor: steps }
+}
+
+fn Plan.total_slots(self) -> Size { @lenders.size * @slots_per_node }
+
+fn Plan.free_slots(self, node: NodeId) -> Size {
+  @slots_per_node - @marks.count(mark => mark.holder == node)
+}
+
+// The gap below the mark at this index, or above the last mark.
+fn Plan.gap(self, index: Size) -> Gap {
+  (base, room) = if @marks.get(index - 1) is some(mark) {
+    (mark.step, mark.room)
+  } else {
+    (0, @total_slots())
+  }
+
+  end = @marks.get(index)?.step else (@cursor + 1)
+  Gap { index, base, length: end - base - 1, room }
+}
+
+// Frees the steps that have been consumed, plans what comes next, and orders what can be started.
+pub fn Plan.update(edit self, cursor: Size) {
+  @cursor = cursor
+  @marks.retain(mark => mark.step <= cursor)
+  while @gap_to_split() is some(gap) { @split(gap) }
+
+  var is_base_built = true
+  for edit mark in @marks {
+    if mark.stage is :waiting and is_base_built { mark.stage = :ordered }
+    is_base_built = mark.stage is :built
+  }
+}
+
+fn Plan.gap_to_split(self) -> Gap? {
+  top = @gap(@marks.size)
+  if top.length > 0 { top } else { none }
+}
+
+fn Plan.split(edit self, gap: Gap) {
+  step = gap.base + spacing.first_stride(gap.length, gap.room)
+  @marks.insert(gap.index, Mark { step, holder: @choose_holder(gap, step), room: gap.room - 1 })
+}
+
+// A short stretch stays with its base, where it needs no transfer. Others go to the idlest node.
+fn Plan.choose_holder(self, gap: Gap, step: Size) -> NodeId {
+  base_holder = @marks.get(gap.index - 1)?.holder
+  with_room = @lenders.filter(node => @free_slots(node) > 0)
+  if step - gap.base <= 2 and base_holder is some(node) and with_room.has(node) { return node }
+  with_room.min_by(node => (@steps_to_compute(node), -@free_slots(node)))
+    else panic("a gap's room is backed by free slots")
+}
+
+fn Plan.steps_to_compute(self, node: NodeId) -> Int {
+  var total = 0
+  for index, mark in @marks {
+    if mark.holder == node and mark.stage is not :built { total += @gap(index).length + 1 }
+  }
+
+  total
+}
+
+// Once the imager has a copy of a step, the helper's slot is free again.
+pub fn Plan.note_held(edit self, node: NodeId, held: [Size]) {
+  for edit mark in @marks {
+    is_expected = mark.holder == node or node == imager_id
+    if is_expected and mark.stage is not :waiting and held.has(mark.step) {
+      mark.holder = node
+      mark.stage = :built
+    }
+  }
+}
+
+pub fn Plan.orders_for(self, node: NodeId, now: Ms) -> Orders {
+  var wanted = if node == imager_id { @steps_to_prefetch() } else { List<Size>() }
+  var known = List<Location>()
+  for mark in @marks {
+    if mark.holder == node and mark.stage is not :waiting { wanted.push(mark.step) }
+    if mark.stage is :built {
+      known.push(Location { step: mark.step, holder: mark.holder })
+    }
+  }
+
+  Orders { sent_at: now, wanted, known }
+}
+
+// The imager's free slots go to the very next steps, with none skipped. So it always has a slot for
+// the step that it's waiting for.
+fn Plan.steps_to_prefetch(self) -> List<Size> {
+  free = @free_slots(imager_id)
+  var steps = List<Size>(), next = @cursor
+  for mark in reverse @marks {
+    if mark.step != next or mark.stage is not :built or steps.size == free { break }
+    if mark.holder != imager_id { steps.push(mark.step) }
+    next -= 1
+  }
+
+  steps
+}
