@@ -1,35 +1,35 @@
 import cli
 import io
-import ./backward { BackwardPass }
 import ./report
-import ./snapshot { Snapshot }
+import ./simulation { Count, Setup }
 
-type Count = Int where 1 <= it < 1 << 31
-
-// Runs a wave model forward, visits its steps from last to first, and prints the image.
+// Runs a wave model forward on simulated nodes, visits its steps from last to first, and prints the
+// image of the rock.
 data Options {
   steps: Count = 600,  // how many steps the wave takes
+  nodes: Count = 5,    // how many nodes there are, including the imager, node 0
+  slots: Count = 6,    // how many snapshots each node can hold
+  latency: Count = 1,  // a message takes from N to 2N milliseconds
+  seed: Int = 1,       // chooses the network's random delays
   numbers: Bool,       // print the image's integers in place of the picture
 }
 
 Options is cli.Cli
 
+fn Options.setup(self) -> Setup {
+  Setup { steps: @steps, nodes: @nodes, slots: @slots, latency: @latency, seed: @seed }
+}
+
+fn run(options: Options, print: fn([u8]) fails io.Error) {
+  setup = options.setup()
+  outcome = simulation.run(setup, (_, _) => {})
+  print(if options.numbers { report.numbers(outcome.image) } else { report.picture(outcome.image) })
+  print(report.summary(setup, outcome))
+}
+
 fn main() -> u8 {
   options = cli.read<Options>("backwave") catch e { return cli.report(e) }
-  var latest = Snapshot.at_rest(:uniform), states = List<Snapshot>()
-  for _ in 0..options.steps {
-    latest.advance()
-    states.push(latest)
-  }
-
-  var pass = BackwardPass.new(options.steps)
-  while not pass.is_finished() {
-    stored = states.last_where(state => state.step == pass.next) else panic("every step is stored")
-    pass.consume(stored)
-  }
-
-  image = if options.numbers { report.numbers(pass.image) } else { report.picture(pass.image) }
-  io.write_stdout("{image}checksum  {report.checksum(pass.image)}\n") catch e {
+  io.with_stdout(print => run(options, print)) catch e {
     return io.report(3, "backwave: the output is incomplete: {e}")
   }
 

@@ -25,7 +25,31 @@ test "--numbers prints the integers that the checksum covers" with scenarios {
 
 test "a wrong option is refused" with scenarios {
   with_tool(() => {
-    result = run_command(each("--steps 0", "--steps -1", "--steps x", "--what"))
+    result = run_command(
+      each(
+        "--steps 0",
+        "--steps -1",
+        "--steps x",
+        "--nodes 0",
+        "--slots 0",
+        "--latency 0",
+        "--what",
+      )
+    )
     expect result.exit_code == 2 and result.stdout == "" and result.stderr.starts_with("backwave: ")
+  })
+}
+
+test "it reports the repeated steps and the time spent waiting" with scenarios {
+  with_tool(() => {
+    lines = run_command("--steps 2 --nodes 1 --slots 1").stdout.lines().map(line => "{line}")
+    expect lines[23..] == [
+      "steps           2",
+      "repeated steps  1",
+      "forward pass    20 ms",
+      "waiting         10 ms",
+      "total time      70 ms",
+      "slots used      1 of 1 on the fullest node",
+    ]
   })
 }

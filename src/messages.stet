@@ -25,7 +25,7 @@ pub type Message = orders(Orders) | status(Status) | fetch(step: Size) | snapsho
 pub data Envelope { from: NodeId, to: NodeId, message: Message }
 
 // What a node tells the user. No other node sees these.
-pub type Event = rebuilding(node: NodeId, target: Size, source: Source)
+pub type Event = rebuilding(node: NodeId, target: Size, source: Source) | consumed(step: Size)
 
 // A node's only way to affect anything outside itself.
 pub data Outbox {

@@ -1,6 +1,7 @@
 // Turns results into the text that the command prints.
 import codec
 import sha256
+import ./simulation { Outcome, Setup }
 import ./wave { Cells, height, margin, width }
 
 const shades = " .:-=+*#%@"
@@ -18,7 +19,7 @@ pub fn numbers(image: Cells) -> Text {
 }
 
 // The start of the SHA-256 of `numbers`, for comparing one run with another.
-pub fn checksum(image: Cells) -> Text { codec.hex(sha256.sha256(numbers(image))[..8]) }
+fn checksum(image: Cells) -> Text { codec.hex(sha256.sha256(numbers(image))[..8]) }
 
 // Draws the reflectors. Echoes fade with depth, so deeper rows are amplified, as is usual.
 pub fn picture(image: Cells) -> Text {
@@ -40,4 +41,17 @@ pub fn picture(image: Cells) -> Text {
 fn strengths(image: Cells, row: Size) -> List<Int> {
   shown = image[row * width + margin..(row + 1) * width - margin]
   shown.map(value => max(value, 0) * (row - margin))
+}
+
+pub fn summary(setup: Setup, outcome: Outcome) -> Text {
+  """
+    checksum        {checksum(outcome.image)}
+    steps           {setup.steps}
+    repeated steps  {outcome.repeated_steps}
+    forward pass    {outcome.forward_ms} ms
+    waiting         {outcome.waiting_ms} ms
+    total time      {outcome.total_ms} ms
+    slots used      {outcome.most_slots_used} of {setup.slots} on the fullest node
+
+    """
 }

@@ -5,6 +5,9 @@ pub type Ms = Size
 // One step of the forward wave, on any node.
 pub const step_ms = 10
 
+// One step of the backward pass, which advances the echoes and then adds to the image.
+pub const consume_ms = 20
+
 // What a snapshot's size adds to its message's delay, within a rack of nodes and between racks.
 pub const near_transfer_ms = 4
 pub const far_transfer_ms = 12

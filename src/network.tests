@@ -1,0 +1,28 @@
+import ./messages { Message }
+import ./snapshot { Snapshot }
+
+// Sends a hundred copies at time 0, and returns when each of them arrives.
+fn arrivals(take network: Network, from: NodeId, to: NodeId, message: Message) -> List<Ms> {
+  for _ in 0..100 { network.send(Envelope { from, to, message }, 0) }
+  var times = List<Ms>()
+  for now in 0..1000 {
+    while network.next_arrival(now) is not none { times.push(now) }
+  }
+
+  times
+}
+
+fn span(times: [Ms]) -> (Ms?, Ms?) { (times.min(), times.max()) }
+
+const slow = Timing { latency: 3 }
+
+test "a message takes from the latency to twice that" {
+  times = arrivals(Network(slow, seed: 1), 1, 5, :fetch(1))
+  expect times.size == 100 and span(times) == (3, 6)
+}
+
+test "a snapshot takes longer, and longer still between racks" {
+  message = Message.snapshot(Snapshot.at_rest(:uniform))
+  expect span(arrivals(Network(slow, seed: 1), 0, 2, message)) == (7, 10)
+  expect span(arrivals(Network(slow, seed: 1), 2, 3, message)) == (15, 18)
+}

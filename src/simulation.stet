@@ -1,0 +1,93 @@
+// Runs the nodes and the network together, a millisecond at a time.
+import ./backward { exact_image }
+import ./holder { Holder }
+import ./imager { Imager }
+import ./messages { Envelope, Event, Outbox, imager_id }
+import ./network { Network }
+import ./timing { Ms, Timing }
+import ./wave { Cells, cell_count }
+
+pub type Count = Int where 1 <= it < 1 << 31
+
+pub data Setup { steps: Count, nodes: Count, slots: Count, latency: Count = 1, seed: Int = 1 }
+
+pub data Outcome {
+  image: Cells,
+  repeated_steps: Int,
+  forward_ms: Ms,
+  waiting_ms: Ms,
+  total_ms: Ms,
+  most_slots_used: Size,
+}
+
+type Simulation {
+  imager: Imager,
+  helpers: List<Holder>,  // Node n is at index n - 1.
+  network: Network,
+  now: Ms = 0,
+  steps_computed: Size = 0,
+  most_slots_used: Size = 0,
+}
+
+fn Simulation.new(setup: Setup) -> Simulation {
+  timing = Timing { latency: setup.latency }
+  helpers = List.filled_by(setup.nodes - 1, at => Holder(at + 1, setup.slots, timing))
+  Simulation {
+    imager: Imager(setup.steps, setup.slots, helpers.map(helper => helper.id), timing),
+    helpers,
+    network: Network(timing, setup.seed),
+  }
+}
+
+fn Simulation.deliver(edit self, take envelope: Envelope, edit out: Outbox) {
+  if envelope.to == imager_id {
+    @imager.receive(envelope, @now, edit out)
+  } else {
+    @helpers[envelope.to - 1].receive(envelope, @now, edit out)
+  }
+}
+
+fn Simulation.tick(edit self) -> List<Event> {
+  var out = Outbox {}
+  while @network.next_arrival(@now) is some(envelope) { @deliver(envelope, edit out) }
+
+  @imager.tick(@now, edit out)
+  @most_slots_used = max(@most_slots_used, @imager.holder.slots_in_use())
+  for edit helper in @helpers {
+    helper.tick(@now, edit out)
+    @most_slots_used = max(@most_slots_used, helper.slots_in_use())
+  }
+
+  Outbox { envelopes, events, steps_computed } = take out
+  for envelope in take envelopes { @network.send(envelope, @now) }
+  @steps_computed += steps_computed
+  @now += 1
+  events
+}
+
+// Runs until the backward pass has finished, and passes each event to `watch` as it happens.
+pub fn run<E>(setup: Setup, watch: fn(Ms, Event) fails E) -> Outcome {
+  // The image depends on the number of steps, and on nothing else in the setup.
+  claim if succeeds {
+    every cell in 0..cell_count {
+      result.image[cell] == exact_image(setup.steps, setup.steps, cell)
+    }
+  }
+
+  var simulation = Simulation(setup)
+  while not simulation.imager.pass.is_finished() {
+    invariant simulation.imager.pass.steps == setup.steps
+
+    now = simulation.now
+    for event in simulation.tick() { watch(now, event) }
+  }
+
+  Outcome {
+    image: simulation.imager.pass.image,
+    repeated_steps: simulation.steps_computed - setup.steps,
+    forward_ms: simulation.imager.forward_ms,
+    waiting_ms: simulation.imager.waiting_ms,
+    total_ms: simulation.now,
+    most_slots_used: simulation.most_slots_used,
+  }
+}
