@@ -3,7 +3,10 @@
 import ./messages { Location, Orders, imager_id }
 import ./sources { NodeId }
 import ./spacing
-import ./timing { Ms }
+import ./timing { Ms, consume_ms, step_ms }
+
+// Reversing a gap takes longer than computing it once, because of transfers and repeats.
+const lead_factor = 2
 
 // A snapshot is only ordered once the one below it is built, so that their work isn't done twice.
 type Stage = waiting | ordered | built
@@ -18,6 +21,7 @@ pub type Plan {
   slots_per_node: Size,
   lenders: List<NodeId>,
   cursor: Size,            // The step that the backward pass needs next.
+  first_room: Size = 0,    // The room of the gap above step 0.
   marks: List<Mark> = [],  // In ascending order of their steps.
 }
 
@@ -29,10 +33,25 @@ fn lenders_among(helpers: [NodeId]) -> List<NodeId> {
 pub fn Plan.new(steps: Size, slots_per_node: Size, helpers: [NodeId]) -> Plan {
   require slots_per_node >= 1
 
-  Plan { slots_per_node, lenders: lenders_among(helpers), cursor: steps }
+  var plan = Plan { slots_per_node, lenders: lenders_among(helpers), cursor: steps }
+  plan.first_room = plan.spacing_slots()
+  plan
 }
 
 fn Plan.total_slots(self) -> Size { @lenders.size * @slots_per_node }
+
+// How many slots to space the snapshots for. Up to half are left over for working ahead, which cuts
+// the waiting but repeats more steps, as long as the helpers can keep up with those.
+fn Plan.spacing_slots(self) -> Size {
+  total = @total_slots()
+  if @is_alone() { return total }
+  affordable = max(spacing.passes_needed(@cursor, total), @lenders.size * consume_ms / step_ms)
+  max(total.ceil_div(2), spacing.slots_needed(@cursor, affordable))
+}
+
+fn Plan.is_alone(self) -> Bool { @lenders == [imager_id] }
+
+fn Plan.is_lent(self, mark: Mark) -> Bool { mark.holder != imager_id or @is_alone() }
 
 fn Plan.free_slots(self, node: NodeId) -> Size {
   @slots_per_node - @marks.count(mark => mark.holder == node)
@@ -43,7 +62,7 @@ fn Plan.gap(self, index: Size) -> Gap {
   (base, room) = if @marks.get(index - 1) is some(mark) {
     (mark.step, mark.room)
   } else {
-    (0, @total_slots())
+    (0, @first_room)
   }
 
   end = @marks.get(index)?.step else (@cursor + 1)
@@ -63,9 +82,27 @@ pub fn Plan.update(edit self, cursor: Size) {
   }
 }
 
+// The most urgent gap that can have another snapshot now. That snapshot keeps its slot while all
+// the gaps above it are reversed, so it mustn't take one that any of them is counting on.
 fn Plan.gap_to_split(self) -> Gap? {
-  top = @gap(@marks.size)
-  if top.length > 0 { top } else { none }
+  var lent_below = @marks.count(mark => @is_lent(mark))
+  if lent_below == @total_slots() { return none }
+
+  var chosen: Gap? = none
+  for index in reverse 0..=@marks.size {
+    if @marks.get(index) is some(mark) and @is_lent(mark) { lent_below -= 1 }
+    gap = @gap(index)
+    if gap.length == 0 { continue }
+    if chosen is not some(best) or @slack_ms(gap) < @slack_ms(best) { chosen = gap }
+    if lent_below + min(gap.room, gap.length) >= @total_slots() { break }
+  }
+
+  chosen
+}
+
+// How long the work on a gap can be put off before the backward pass would have to wait for it.
+fn Plan.slack_ms(self, gap: Gap) -> Int {
+  (@cursor - gap.base - gap.length) * consume_ms - gap.length * step_ms * lead_factor
 }
 
 fn Plan.split(edit self, gap: Gap) {

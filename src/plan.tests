@@ -46,10 +46,19 @@ test "an imager on its own computes the fewest steps that its slots allow" {
   }
 }
 
-test "helpers pool their slots" {
-  var rehearsal = Rehearsal(100, slots: 2, nodes: 4)
+test "helpers pool their slots, and working ahead costs at most half of them" {
+  slots = each(1..5)
+  nodes = each(2..6)
+  var rehearsal = Rehearsal(100, slots, nodes)
   rehearsal.run_to(0)
-  expect rehearsal.steps_computed == fewest_steps(100, 6)[100]
+  pooled = slots * (nodes - 1)
+  expect rehearsal.steps_computed <= fewest_steps(100, pooled.ceil_div(2))[100]
+}
+
+test "with a slot for every step, nothing is repeated" {
+  var rehearsal = Rehearsal(40, slots: 10, nodes: 5)
+  rehearsal.run_to(0)
+  expect rehearsal.steps_computed == 40
 }
 
 test "a snapshot isn't ordered until the one below it is built" {

@@ -43,3 +43,10 @@ test "a run that's small enough to time by hand" {
   expect outcome.repeated_steps == 1
   expect (outcome.forward_ms, outcome.waiting_ms, outcome.total_ms) == (20, 10, 70)
 }
+
+test "helpers that work ahead take away nearly all of the waiting" {
+  alone = checked_run(Setup { steps: 120, nodes: 1, slots: 4 })
+  helped = checked_run(Setup { steps: 120, nodes: 5, slots: 4 })
+  expect helped.repeated_steps > 0
+  expect helped.waiting_ms < alone.waiting_ms / 10
+}

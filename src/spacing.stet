@@ -18,6 +18,10 @@ pub fn passes_needed(length: Int, slots: Int) -> Int {
   passes
 }
 
+pub fn slots_needed(length: Int, passes: Int) -> Int {
+  passes_needed(length, passes)  // `reach` is symmetric.
+}
+
 // How far into a gap its next snapshot goes. The steps above that one are then reversed with one
 // slot fewer, and those below it with all of the slots again.
 pub fn first_stride(length: Int, slots: Int) -> Int {
