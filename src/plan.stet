@@ -34,7 +34,7 @@ pub fn Plan.new(steps: Size, slots_per_node: Size, helpers: [NodeId]) -> Plan {
   require slots_per_node >= 1
 
   var plan = Plan { slots_per_node, lenders: lenders_among(helpers), cursor: steps }
-  plan.first_room = plan.spacing_slots()
+  plan.respace()
   plan
 }
 
@@ -164,4 +164,62 @@ fn Plan.steps_to_prefetch(self) -> List<Size> {
   }
 
   steps
+}
+
+// Gives up the snapshots of every helper but these, and respaces for the slots that they have.
+pub fn Plan.set_helpers(edit self, helpers: [NodeId]) {
+  @lenders = lenders_among(helpers)
+  @give_up(mark => mark.holder != imager_id and not helpers.has(mark.holder))
+}
+
+// A helper may restart before anyone has missed it. Returns true, and respaces, if it no longer has
+// a snapshot that it had built.
+pub fn Plan.note_losses(edit self, node: NodeId, held: [Size]) -> Bool {
+  if not @marks.any(mark => mark.is_missing(node, held)) { return false }
+  @give_up(mark => mark.is_missing(node, held))
+  true
+}
+
+fn Mark.is_missing(self, node: NodeId, held: [Size]) -> Bool {
+  @holder == node and @stage is :built and not held.has(@step)
+}
+
+// Work that's under way goes on if its base is still there. All that hasn't begun is planned
+// afresh.
+fn Plan.give_up(edit self, is_lost: fn(Mark) -> Bool) {
+  var is_base_lost = false
+  @marks.retain(mark => {
+    if mark.stage is :built { is_base_lost = is_lost(mark) }
+    not is_lost(mark) and not is_base_lost and mark.stage is not :waiting
+  })
+
+  @respace()
+}
+
+// Shares the slots out among the gaps, so that each needs at most one pass more than a fresh start
+// would. If the survivors are bunched below a long gap, the cheapest of them have to make way.
+fn Plan.respace(edit self) {
+  @first_room = @spacing_slots()
+  passes = spacing.passes_needed(@cursor, @first_room)
+  while @share_out_slots(passes) is some(crowded) {
+    below = List.filled_by(crowded.index, index => index).filter(index => @is_lent(@marks[index]))
+    cheapest = below.min_by(index => @gap(index).length)
+      else panic("a gap with nothing below it has room enough")
+    _ = @marks.remove(cheapest)
+  }
+}
+
+// Sets each mark's room. It stops at the first gap that can't have enough, and returns that.
+fn Plan.share_out_slots(edit self, passes: Int) -> Gap? {
+  var lent_below = 0
+  for index in 0..@marks.size {
+    if @is_lent(@marks[index]) { lent_below += 1 }
+    above = @gap(index + 1)
+    available = @total_slots() - lent_below
+    if available < spacing.slots_needed(above.length, passes + 1) { return above }
+    wanted = max(@first_room - lent_below, spacing.slots_needed(above.length, passes))
+    @marks[index].room = min(wanted, available)
+  }
+
+  none
 }

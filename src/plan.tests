@@ -12,11 +12,14 @@ fn Rehearsal.new(steps: Size, slots: Size, nodes: Size) -> Rehearsal {
 }
 
 fn Rehearsal.consume_one(edit self) {
+  var rounds = 0
   loop {
     @plan.update(@cursor)
     known = @plan.orders_for(imager_id, 0).known
     if known.has(Location { step: @cursor, holder: imager_id }) { break }
     for node in 0..@nodes { @carry_out_orders(node) }
+    rounds += 1
+    expect rounds <= @cursor + 2  // Each round builds at least one more step.
   }
 
   @cursor -= 1
@@ -79,4 +82,58 @@ test "a helper's slot is freed once the imager has its step" {
   expect plan.orders_for(imager_id, 0).wanted == [1] and plan.orders_for(1, 0).wanted == [1]
   plan.note_held(imager_id, [1])
   expect plan.orders_for(imager_id, 0).wanted == [1] and plan.orders_for(1, 0).wanted == []
+}
+
+fn Plan.built(self) -> List<Location> { @orders_for(imager_id, 0).known }
+
+test "the survivors are kept when a holder is lost, and nothing more is planned on it" {
+  var rehearsal = Rehearsal(300, slots: 4, nodes: 5)
+  rehearsal.run_to(290)
+  before = rehearsal.plan.built()
+  expect before.any(place => place.holder == 2)
+  rehearsal.plan.set_helpers([1, 3, 4])
+  expect rehearsal.plan.built() == before.filter(place => place.holder != 2)
+  while rehearsal.cursor > 0 {
+    rehearsal.consume_one()
+    expect rehearsal.plan.orders_for(2, 0).wanted == []
+  }
+}
+
+test "survivors that are bunched below a long gap make way" {
+  var plan = Plan(100, 4, [1, 2])
+  plan.marks = [20, 21, 22, 40].map(step => Mark { step, holder: 1, room: 0, stage: :built })
+  plan.set_helpers([1])
+  expect plan.built().map(place => place.step) == [40]
+}
+
+test "a helper that no longer has what it built has lost it" {
+  var plan = Plan(9, 3, [1])
+  plan.update(9)
+  expect not plan.note_losses(1, [])
+  plan.note_held(1, [4])
+  expect not plan.note_losses(1, [4])
+  expect plan.note_losses(1, []) and plan.built() == []
+}
+
+// Some steps are consumed, the nodes get a few rounds of work done, and then the helpers change.
+data Upheaval { consumed: Few, rounds: Few, is_up: [Bool; 3] }
+type Few = Int where 0 <= it <= 4
+
+test "however helpers come and go, the plan fits the slots and reaches every step" (
+  slots: Few,
+  upheavals: List<Upheaval>,
+) {
+  var rehearsal = Rehearsal(70, slots + 1, nodes: 4)
+  helpers: List<NodeId> = [1, 2, 3]
+  for upheaval in upheavals {
+    rehearsal.run_to(max(rehearsal.cursor - upheaval.consumed, 1))
+    for _ in 0..upheaval.rounds {
+      rehearsal.plan.update(rehearsal.cursor)
+      for node in 0..4 { rehearsal.carry_out_orders(node) }
+    }
+
+    rehearsal.plan.set_helpers(helpers.filter(helper => upheaval.is_up[helper - 1]))
+  }
+
+  rehearsal.run_to(0)
 }
