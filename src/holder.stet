@@ -29,7 +29,7 @@ pub type Holder {
   known: List<Location> = [],
   ordered_at: Ms = 0,
   fetch_times: Map<NodeId, Ms> = Map(),
-  reported: List<Size> = [],
+  reported: Status? = none,
 }
   // No node exceeds its snapshot slots.
   claim @slots.size <= @capacity
@@ -183,8 +183,11 @@ pub fn Holder.work(edit self, edit out: Outbox) {
 pub fn Holder.tick(edit self, now: Ms, edit out: Outbox) {
   @work(edit out)
   status = @status(now)
-  if status.held != @reported {
-    @reported = status.held
+  is_up_to_date = @reported is some(last)
+    and last.held == status.held
+    and now - last.sent_at < @timing.heartbeat()
+  if not is_up_to_date {
+    @reported = status
     out.send(@id, imager_id, :status(status))
   }
 }

@@ -1,13 +1,11 @@
 // The rules of node 0. It's a holder like the others, and also runs the backward pass and the plan.
 import ./backward { BackwardPass }
 import ./holder { Holder }
-import ./messages { Envelope, Outbox, Status, imager_id }
+import ./messages { Cause, Envelope, Outbox, Respacing, Status, imager_id }
 import ./plan { Plan }
+import ./roster { Roster }
 import ./sources { NodeId }
 import ./timing { Ms, Timing, consume_ms }
-
-// The last that the imager heard from a helper, and the last that it told it.
-data Contact { status_sent_at: Ms = 0, wanted: List<Size> = [] }
 
 pub type Imager {
   pub readonly pass: BackwardPass,
@@ -16,8 +14,10 @@ pub type Imager {
   pub readonly waiting_ms: Ms = 0,  // The time since then in which the next step wasn't ready.
   consuming_ms: Ms = 0,
   plan: Plan,
-  contacts: Map<NodeId, Contact>,
-  held: List<Size> = [],
+  roster: Roster,
+  timing: Timing,
+  last_wanted: Map<NodeId, List<Size>>,  // What each helper was last told to hold.
+  held: List<Size> = [],                 // What its own slots had when it last looked.
   has_news: Bool = true,
 }
   claim every method { @pass.steps == old @pass.steps }
@@ -29,47 +29,75 @@ pub fn Imager.new(steps: Size, slots: Size, helpers: [NodeId], timing: Timing) -
     pass: BackwardPass(steps),
     holder: Holder(imager_id, slots, timing),
     plan: Plan(steps, slots, helpers),
-    contacts: Map.of(helpers, helper => (helper, Contact {})),
+    roster: Roster(helpers, timing),
+    timing,
+    last_wanted: Map.of(helpers, helper => (helper, List<Size>())),
   }
 }
 
 pub fn Imager.receive(edit self, take envelope: Envelope, now: Ms, edit out: Outbox) {
   if envelope.message is :status(status) {
-    @hear(envelope.from, status)
-  } else {
-    @holder.receive(envelope, now, edit out)
+    @hear(envelope.from, status, now, edit out)
+    return
   }
+
+  if envelope.message is :snapshot(_) { @roster.forgive(envelope.from) }
+  @holder.receive(envelope, now, edit out)
 }
 
-fn Imager.hear(edit self, helper: NodeId, status: Status) {
-  edit contact = @contacts.get(helper) else panic("only a helper sends a status")
-  if status.sent_at < contact.status_sent_at { return }
-  contact.status_sent_at = status.sent_at
+fn Imager.hear(edit self, helper: NodeId, status: Status, now: Ms, edit out: Outbox) {
+  if not @roster.hear(helper, status.sent_at, now) { return }
+  if @roster.readmit(helper, now) {
+    @plan.set_helpers(@roster.active())
+    @announce(helper, :returned, edit out)
+  }
+
   @plan.note_held(helper, status.held)
+  if @plan.note_losses(helper, status.held) { @announce(helper, :restarted, edit out) }
   @has_news = true
+}
+
+fn Imager.bench(edit self, helper: NodeId, cause: Cause, now: Ms, edit out: Outbox) {
+  @roster.bench(helper, now)
+  @plan.set_helpers(@roster.active())
+  @announce(helper, cause, edit out)
+  @has_news = true
+}
+
+fn Imager.announce(self, node: NodeId, cause: Cause, edit out: Outbox) {
+  out.events.push(:respaced(Respacing {
+    node,
+    cause,
+    next_step: @pass.next,
+    kept: @plan.built_count(),
+    slots: @plan.total_slots(),
+  }))
 }
 
 // One millisecond in the life of the imager.
 pub fn Imager.tick(edit self, now: Ms, edit out: Outbox) {
   if @pass.is_finished() { return }
   held = @holder.status(now).held
-  if held != @held {
+  is_heartbeat = now % @timing.heartbeat() == 0
+  if held != @held or is_heartbeat {
     @plan.note_held(imager_id, held)
     @held = held
     @has_news = true
   }
 
-  if replace(edit @has_news, false) { @give_orders(now, edit out) }
+  while @roster.find_silent(now) is some(helper) { @bench(helper, :silent, now, edit out) }
+  if replace(edit @has_news, false) { @give_orders(is_heartbeat, now, edit out) }
   @work(edit out)
 }
 
-fn Imager.give_orders(edit self, now: Ms, edit out: Outbox) {
+// Orders are sent when they change, and again at each heartbeat in case they didn't arrive.
+fn Imager.give_orders(edit self, is_heartbeat: Bool, now: Ms, edit out: Outbox) {
   @plan.update(@pass.next)
   @holder.obey(@plan.orders_for(imager_id, now), now, edit out)
-  for helper, edit contact in @contacts {
+  for helper, edit last_wanted in @last_wanted {
     orders = @plan.orders_for(helper, now)
-    if orders.wanted != contact.wanted {
-      contact.wanted = orders.wanted
+    if is_heartbeat or orders.wanted != last_wanted {
+      last_wanted = orders.wanted
       out.send(imager_id, helper, :orders(orders))
     }
   }

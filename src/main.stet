@@ -1,5 +1,6 @@
 import cli
 import io
+import ./outage { Outage }
 import ./report
 import ./simulation { Count, Setup }
 
@@ -11,18 +12,32 @@ data Options {
   slots: Count = 6,    // how many snapshots each node can hold
   latency: Count = 1,  // a message takes from N to 2N milliseconds
   seed: Int = 1,       // chooses the network's random delays
-  numbers: Bool,       // print the image's integers in place of the picture
+  // crash a helper at START ms, and restart it after LENGTH ms if that's given
+  crashes: List<Outage>,
+  numbers: Bool,  // print the image's integers in place of the picture
 }
+  where crashes.all(crash => 1 <= crash.node < nodes),
+    "--crash needs a helper, from 1 to one less than --nodes"
 
-Options is cli.Cli
+Options is cli.Cli { crashes as "--crash NODE@START[+LENGTH]" }
 
 fn Options.setup(self) -> Setup {
-  Setup { steps: @steps, nodes: @nodes, slots: @slots, latency: @latency, seed: @seed }
+  Setup {
+    steps: @steps,
+    nodes: @nodes,
+    slots: @slots,
+    latency: @latency,
+    seed: @seed,
+    crashes: @crashes,
+  }
 }
 
 fn run(options: Options, print: fn([u8]) fails io.Error) {
   setup = options.setup()
-  outcome = simulation.run(setup, (_, _) => {})
+  outcome = simulation.run(setup, (now, event) => {
+    if event is :respaced(change) { print(report.respacing(now, change)) }
+  })
+
   print(if options.numbers { report.numbers(outcome.image) } else { report.picture(outcome.image) })
   print(report.summary(setup, outcome))
 }

@@ -53,3 +53,18 @@ test "it reports the repeated steps and the time spent waiting" with scenarios {
     ]
   })
 }
+
+test "a crash has to name a helper and a time" with scenarios {
+  with_tool(() => {
+    result = run_command(each("--crash 0@5", "--crash 5@5", "--nodes 1 --crash 1@5", "--crash 1"))
+    expect result.exit_code == 2 and result.stdout == "" and result.stderr.contains("--crash")
+  })
+}
+
+test "it says when it respaces, and why" with scenarios {
+  with_tool(() => {
+    output = run_command("--steps 30 --nodes 2 --slots 3 --crash 1@0").stdout
+    expect output.lines()[0]
+      == "145 ms: node 1 went silent with 30 steps to go; kept 0 snapshots, and respaced for 3 slots"
+  })
+}

@@ -24,8 +24,21 @@ pub type Message = orders(Orders) | status(Status) | fetch(step: Size) | snapsho
 
 pub data Envelope { from: NodeId, to: NodeId, message: Message }
 
+// Why the snapshots were respaced, as the imager saw it.
+pub table Cause | text: Str {
+  silent        | "went silent"
+  restarted     | "lost its snapshots"
+  returned      | "is back"
+}
+
+// `kept` snapshots remain, and there are `slots` to space them in.
+pub data Respacing { node: NodeId, cause: Cause, next_step: Size, kept: Size, slots: Size }
+
 // What a node tells the user. No other node sees these.
-pub type Event = rebuilding(node: NodeId, target: Size, source: Source) | consumed(step: Size)
+pub type Event =
+  | rebuilding(node: NodeId, target: Size, source: Source)
+  | consumed(step: Size)
+  | respaced(Respacing)
 
 // A node's only way to affect anything outside itself.
 pub data Outbox {

@@ -38,7 +38,9 @@ pub fn Plan.new(steps: Size, slots_per_node: Size, helpers: [NodeId]) -> Plan {
   plan
 }
 
-fn Plan.total_slots(self) -> Size { @lenders.size * @slots_per_node }
+pub fn Plan.total_slots(self) -> Size { @lenders.size * @slots_per_node }
+
+pub fn Plan.built_count(self) -> Size { @marks.count(mark => mark.stage is :built) }
 
 // How many slots to space the snapshots for. Up to half are left over for working ahead, which cuts
 // the waiting but repeats more steps, as long as the helpers can keep up with those.

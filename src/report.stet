@@ -1,7 +1,9 @@
 // Turns results into the text that the command prints.
 import codec
 import sha256
+import ./messages { Respacing }
 import ./simulation { Outcome, Setup }
+import ./timing { Ms }
 import ./wave { Cells, height, margin, width }
 
 const shades = " .:-=+*#%@"
@@ -41,6 +43,12 @@ pub fn picture(image: Cells) -> Text {
 fn strengths(image: Cells, row: Size) -> List<Int> {
   shown = image[row * width + margin..(row + 1) * width - margin]
   shown.map(value => max(value, 0) * (row - margin))
+}
+
+pub fn respacing(now: Ms, change: Respacing) -> Text {
+  news = "node {change.node} {change.cause.text} with {change.next_step.with_noun("step", "steps")} to go"
+  kept = change.kept.with_noun("snapshot", "snapshots")
+  "{now} ms: {news}; kept {kept}, and respaced for {change.slots.with_noun("slot", "slots")}\n"
 }
 
 pub fn summary(setup: Setup, outcome: Outcome) -> Text {

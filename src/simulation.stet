@@ -4,12 +4,23 @@ import ./holder { Holder }
 import ./imager { Imager }
 import ./messages { Envelope, Event, Outbox, imager_id }
 import ./network { Network }
+import ./outage { Outage }
+import ./sources { NodeId }
 import ./timing { Ms, Timing }
 import ./wave { Cells, cell_count }
 
 pub type Count = Int where 1 <= it < 1 << 31
 
-pub data Setup { steps: Count, nodes: Count, slots: Count, latency: Count = 1, seed: Int = 1 }
+pub data Setup {
+  steps: Count,
+  nodes: Count,
+  slots: Count,
+  latency: Count = 1,
+  seed: Int = 1,
+  crashes: List<Outage> = [],
+}
+
+fn Setup.timing(self) -> Timing { Timing { latency: @latency } }
 
 pub data Outcome {
   image: Cells,
@@ -21,8 +32,9 @@ pub data Outcome {
 }
 
 type Simulation {
+  setup: Setup,
   imager: Imager,
-  helpers: List<Holder>,  // Node n is at index n - 1.
+  helpers: List<Holder?>,  // Node n is at index n - 1, which is none while it's down.
   network: Network,
   now: Ms = 0,
   steps_computed: Size = 0,
@@ -30,32 +42,46 @@ type Simulation {
 }
 
 fn Simulation.new(setup: Setup) -> Simulation {
-  timing = Timing { latency: setup.latency }
-  helpers = List.filled_by(setup.nodes - 1, at => Holder(at + 1, setup.slots, timing))
+  helper_ids: List<NodeId> = List.filled_by(setup.nodes - 1, at => at + 1)
   Simulation {
-    imager: Imager(setup.steps, setup.slots, helpers.map(helper => helper.id), timing),
-    helpers,
-    network: Network(timing, setup.seed),
+    setup,
+    imager: Imager(setup.steps, setup.slots, helper_ids, setup.timing()),
+    helpers: List.filled(helper_ids.size, none),
+    network: Network(setup.timing(), setup.seed),
+  }
+}
+
+// A crash wipes all that a helper has and knows. Nobody is told.
+fn Simulation.crash_and_start_helpers(edit self) {
+  for at, edit helper in @helpers {
+    if @setup.crashes.any(crash => crash.covers(at + 1, @now)) {
+      helper = none
+    } else if helper is none {
+      helper = Holder(at + 1, @setup.slots, @setup.timing())
+    }
   }
 }
 
 fn Simulation.deliver(edit self, take envelope: Envelope, edit out: Outbox) {
   if envelope.to == imager_id {
     @imager.receive(envelope, @now, edit out)
-  } else {
-    @helpers[envelope.to - 1].receive(envelope, @now, edit out)
+  } else if edit @helpers[envelope.to - 1] is some(helper) {
+    helper.receive(envelope, @now, edit out)
   }
 }
 
 fn Simulation.tick(edit self) -> List<Event> {
+  @crash_and_start_helpers()
   var out = Outbox {}
   while @network.next_arrival(@now) is some(envelope) { @deliver(envelope, edit out) }
 
   @imager.tick(@now, edit out)
   @most_slots_used = max(@most_slots_used, @imager.holder.slots_in_use())
-  for edit helper in @helpers {
-    helper.tick(@now, edit out)
-    @most_slots_used = max(@most_slots_used, helper.slots_in_use())
+  for edit place in @helpers {
+    if edit place is some(helper) {
+      helper.tick(@now, edit out)
+      @most_slots_used = max(@most_slots_used, helper.slots_in_use())
+    }
   }
 
   Outbox { envelopes, events, steps_computed } = take out

@@ -1,12 +1,14 @@
 import ./backward { uninterrupted_image }
+import ./messages { Cause }
 import ./spacing { fewest_steps }
 import ./timing { consume_ms }
 
-// Runs a setup, and checks what has to be true of every run.
-fn checked_run(setup: Setup) -> Outcome {
+// Runs a setup, and checks what has to be true of every run. It adds each respacing to `changes`.
+fn watched_run(setup: Setup, edit changes: List<(NodeId, Cause)>) -> Outcome {
   var consumed = List<Size>()
   outcome = run(setup, (_, event) => {
     if event is :consumed(step) { consumed.push(step) }
+    if event is :respaced(change) { changes.push((change.node, change.cause)) }
   })
 
   expect consumed == List.filled_by(setup.steps, at => setup.steps - at)
@@ -14,6 +16,20 @@ fn checked_run(setup: Setup) -> Outcome {
   expect 1 <= outcome.most_slots_used <= setup.slots
   expect outcome.repeated_steps >= 0
   expect outcome.total_ms == outcome.forward_ms + outcome.waiting_ms + setup.steps * consume_ms
+  outcome
+}
+
+fn respacings(setup: Setup) -> List<(NodeId, Cause)> {
+  var changes = List<(NodeId, Cause)>()
+  _ = watched_run(setup, edit changes)
+  changes
+}
+
+// With no faults, no node may be suspected of one.
+fn checked_run(setup: Setup) -> Outcome {
+  var changes = List<(NodeId, Cause)>()
+  outcome = watched_run(setup, edit changes)
+  expect changes == []
   outcome
 }
 
@@ -49,4 +65,48 @@ test "helpers that work ahead take away nearly all of the waiting" {
   helped = checked_run(Setup { steps: 120, nodes: 5, slots: 4 })
   expect helped.repeated_steps > 0
   expect helped.waiting_ms < alone.waiting_ms / 10
+}
+
+// The forward pass takes about 650 ms, and the whole run about 2,000.
+fn small_cluster() -> Setup { Setup { steps: 60, nodes: 4, slots: 3 } }
+
+test "a helper can crash at any point of the run" {
+  crash = Outage { node: each(1..4), start: each(0, 200, 650, 900, 1400) }
+  expect respacings(Setup { ..small_cluster(), crashes: [crash] }) == [(crash.node, :silent)]
+}
+
+test "a helper that restarts is used again" {
+  setup = Setup { ..small_cluster(), crashes: [Outage { node: 1, start: 400, length: 300 }] }
+  expect respacings(setup) == [(1, :silent), (1, :returned)]
+}
+
+test "a restart that's too quick to be missed is noticed by what it lost" {
+  setup = Setup { ..small_cluster(), crashes: [Outage { node: 1, start: 700, length: 1 }] }
+  expect respacings(setup) == [(1, :restarted)]
+}
+
+test "the imager finishes alone if every helper crashes at once" {
+  start = each(0, 300, 1000)
+  crashes = List.filled_by(3, at => Outage { node: at + 1, start })
+  changes = respacings(Setup { ..small_cluster(), crashes })
+  expect changes.size == 3 and changes.all(((_, cause)) => cause == :silent)
+}
+
+type Tenths = Int where 0 <= it <= 25
+
+// An outage whose times fall within a small run. Its node may not exist, which does no harm.
+data Mishap { node: Few, start: Tenths, length: Tenths? }
+
+fn Mishap.outage(self) -> Outage {
+  Outage { node: @node, start: @start * 97, length: @length.map(length => 1 + length * length) }
+}
+
+test "whatever crashes, the image is that of an uninterrupted run" (
+  steps: Steps,
+  nodes: Few,
+  slots: Few,
+  seed: Int,
+  crashes: List<Mishap>,
+) {
+  _ = respacings(Setup { steps, nodes, slots, seed, crashes: crashes.map(crash => crash.outage()) })
 }

@@ -17,3 +17,9 @@ pub data Timing { latency: Ms }
 
 // What a node expects of a peer until it has fetched from it.
 pub fn Timing.usual_fetch(self) -> Ms { 3 * @latency + near_transfer_ms }
+
+// Longer than any request and its answer take. A node repeats itself this often.
+pub fn Timing.heartbeat(self) -> Ms { 4 * @latency + far_transfer_ms + 8 }
+
+// After this long without an answer, it's not just a few lost messages.
+pub fn Timing.patience(self) -> Ms { 6 * @heartbeat() }

@@ -1,0 +1,62 @@
+// Which helpers the imager relies on. It can't tell a crash from a bad link, so it benches a helper
+// that lets it down, and tries it again later. Each time, the bench lasts twice as long, so that an
+// unreliable helper can't keep the imager from finishing.
+import ./sources { NodeId }
+import ./timing { Ms, Timing }
+
+data Member {
+  heard_at: Ms = 0,
+  status_sent_at: Ms = 0,
+  benched_until: Ms? = none,
+  strikes: Size = 0,
+}
+
+pub type Roster { timing: Timing, members: Map<NodeId, Member> }
+
+pub fn Roster.new(helpers: [NodeId], timing: Timing) -> Roster {
+  Roster { timing, members: Map.of(helpers, helper => (helper, Member {})) }
+}
+
+fn Roster.member(self, helper: NodeId) -> edit Member {
+  @members.get(helper) else panic("node {helper} isn't a helper")
+}
+
+pub fn Roster.is_active(self, helper: NodeId) -> Bool { @member(helper).benched_until is none }
+
+pub fn Roster.active(self) -> List<NodeId> { @members.keys().filter(helper => @is_active(helper)) }
+
+// Returns false for a status that a later one has overtaken.
+pub fn Roster.hear(edit self, helper: NodeId, sent_at: Ms, now: Ms) -> Bool {
+  edit member = @member(helper)
+  if sent_at < member.status_sent_at { return false }
+  member.status_sent_at = sent_at
+  member.heard_at = now
+  true
+}
+
+// An active helper that hasn't been heard from for too long.
+pub fn Roster.find_silent(self, now: Ms) -> NodeId? {
+  for helper, member in @members {
+    if member.benched_until is none and now - member.heard_at > @timing.patience() { return helper }
+  }
+
+  none
+}
+
+pub fn Roster.bench(edit self, helper: NodeId, now: Ms) {
+  first_bench = 4 * @timing.patience()
+  edit member = @member(helper)
+  member.benched_until = now + first_bench * 2.pow(member.strikes)
+  member.strikes += 1
+}
+
+// Call this on hearing from a helper. Returns true if that ends its time on the bench.
+pub fn Roster.readmit(edit self, helper: NodeId, now: Ms) -> Bool {
+  edit member = @member(helper)
+  if member.benched_until is not some(until) or now < until { return false }
+  member.benched_until = none
+  true
+}
+
+// A helper that delivers a step has made itself useful again.
+pub fn Roster.forgive(edit self, helper: NodeId) { @member(helper).strikes = 0 }
