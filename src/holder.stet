@@ -5,7 +5,7 @@ import ./snapshot { Snapshot }
 import ./sources { NodeId, Source }
 import ./timing { Ms, Timing, step_ms }
 
-data Fetch { from: Location, started_at: Ms }
+data Fetch { from: Location, started_at: Ms, asked_at: Ms }
 
 type Content = awaited(Fetch) | filled(Snapshot)
 
@@ -20,6 +20,11 @@ fn Slot.step(self) -> Size? {
 fn Slot.is_finished(self) -> Bool { @step() == @target }
 
 fn Slot.needs_work(self) -> Bool { @step() is some(step) and step < @target }
+
+fn Slot.stalled_on(self, now: Ms, timing: Timing) -> NodeId? {
+  :awaited(fetch) = @content else return none
+  if now - fetch.started_at > timing.patience() { fetch.from.holder } else { none }
+}
 
 pub type Holder {
   pub readonly id: NodeId,
@@ -57,6 +62,7 @@ pub fn Holder.status(self, now: Ms) -> Status {
   Status {
     sent_at: now,
     held: @slots.filter_map(slot => if slot.is_finished() { slot.target } else { none }),
+    stalled_on: @slots.filter_map(slot => slot.stalled_on(now, @timing)),
   }
 }
 
@@ -130,7 +136,11 @@ fn Holder.start_stretch(self, target: Size, now: Ms, edit out: Outbox) -> Slot {
     :own_slot => :filled(@snapshot(source.step) else panic("it was chosen from the slots"))
     :peer(holder) => {
       out.send(@id, holder, :fetch(source.step))
-      :awaited(Fetch { from: Location { step: source.step, holder }, started_at: now })
+      :awaited(Fetch {
+        from: Location { step: source.step, holder },
+        started_at: now,
+        asked_at: now,
+      })
     }
   }
 
@@ -166,6 +176,16 @@ fn Holder.accept(edit self, peer: NodeId, take snapshot: Snapshot, now: Ms) {
   }
 }
 
+// A request or its answer may have been lost. It keeps asking until the imager changes the plan.
+pub fn Holder.repeat_requests(edit self, now: Ms, edit out: Outbox) {
+  for edit slot in @slots {
+    if edit slot.content is :awaited(fetch) and now - fetch.asked_at >= @timing.heartbeat() {
+      fetch.asked_at = now
+      out.send(@id, fetch.from.holder, :fetch(fetch.from.step))
+    }
+  }
+}
+
 // Spends one millisecond on the latest unfinished step, since that will be consumed first.
 pub fn Holder.work(edit self, edit out: Outbox) {
   at = @slots.find_max_by(slot => (slot.needs_work(), slot.target)) else return
@@ -182,6 +202,7 @@ pub fn Holder.work(edit self, edit out: Outbox) {
 // One millisecond in the life of a helper.
 pub fn Holder.tick(edit self, now: Ms, edit out: Outbox) {
   @work(edit out)
+  @repeat_requests(now, edit out)
   status = @status(now)
   is_up_to_date = @reported is some(last)
     and last.held == status.held

@@ -101,3 +101,14 @@ test "a fetch starts over if its snapshot has gone" {
   bench.order([9], known: [Location { step: 4, holder: 3 }])
   expect bench.last_source()?.origin == :peer(3) and bench.fetches_sent() == 2
 }
+
+test "it asks again at each heartbeat, and reports a stall when its patience runs out" {
+  var bench = Bench(1)
+  bench.order([9], known: [Location { step: 8, holder: 2 }])
+  bench.wait(144)
+  expect bench.fetches_sent() == 6 and bench.holder.status(bench.now).stalled_on == []
+  bench.wait(1)
+  expect bench.holder.status(bench.now).stalled_on == [2]
+  bench.deliver(2, :snapshot(snapshot_of(8)))
+  expect bench.holder.status(bench.now).stalled_on == []
+}

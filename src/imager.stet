@@ -54,7 +54,18 @@ fn Imager.hear(edit self, helper: NodeId, status: Status, now: Ms, edit out: Out
 
   @plan.note_held(helper, status.held)
   if @plan.note_losses(helper, status.held) { @announce(helper, :restarted, edit out) }
+  @note_stalls(helper, status.stalled_on, now, edit out)
   @has_news = true
+}
+
+// The sender is blamed for a stall, unless that's the imager, which can't be done without. A
+// benched helper's word doesn't count, since it may be acting on old orders.
+fn Imager.note_stalls(edit self, receiver: NodeId, senders: [NodeId], now: Ms, edit out: Outbox) {
+  if receiver != imager_id and not @roster.is_active(receiver) { return }
+  for sender in senders {
+    blamed = if sender == imager_id { receiver } else { sender }
+    if @roster.is_active(blamed) { @bench(blamed, :stalled, now, edit out) }
+  }
 }
 
 fn Imager.bench(edit self, helper: NodeId, cause: Cause, now: Ms, edit out: Outbox) {
@@ -77,16 +88,18 @@ fn Imager.announce(self, node: NodeId, cause: Cause, edit out: Outbox) {
 // One millisecond in the life of the imager.
 pub fn Imager.tick(edit self, now: Ms, edit out: Outbox) {
   if @pass.is_finished() { return }
-  held = @holder.status(now).held
+  status = @holder.status(now)
   is_heartbeat = now % @timing.heartbeat() == 0
-  if held != @held or is_heartbeat {
-    @plan.note_held(imager_id, held)
-    @held = held
+  if status.held != @held or is_heartbeat {
+    @plan.note_held(imager_id, status.held)
+    @held = status.held
     @has_news = true
   }
 
   while @roster.find_silent(now) is some(helper) { @bench(helper, :silent, now, edit out) }
+  @note_stalls(imager_id, status.stalled_on, now, edit out)
   if replace(edit @has_news, false) { @give_orders(is_heartbeat, now, edit out) }
+  @holder.repeat_requests(now, edit out)
   @work(edit out)
 }
 

@@ -1,5 +1,6 @@
 import cli
 import io
+import ./network { Faults, Percent }
 import ./outage { Outage }
 import ./report
 import ./simulation { Count, Setup }
@@ -11,15 +12,21 @@ data Options {
   nodes: Count = 5,    // how many nodes there are, including the imager, node 0
   slots: Count = 6,    // how many snapshots each node can hold
   latency: Count = 1,  // a message takes from N to 2N milliseconds
-  seed: Int = 1,       // chooses the network's random delays
+  seed: Int = 1,       // chooses the network's random delays and losses
   // crash a helper at START ms, and restart it after LENGTH ms if that's given
   crashes: List<Outage>,
-  numbers: Bool,  // print the image's integers in place of the picture
+  // hold up the snapshots that a node sends from START ms, for LENGTH ms or for good
+  stalls: List<Outage>,
+  loss: Percent = 0,  // lose this percentage of all messages
+  numbers: Bool,      // print the image's integers in place of the picture
 }
   where crashes.all(crash => 1 <= crash.node < nodes),
-    "--crash needs a helper, from 1 to one less than --nodes"
+    "--crash needs a helper, from 1 to one less than --nodes",
+    stalls.all(stall => stall.node < nodes), "--stall needs a node, from 0 to one less than --nodes"
 
-Options is cli.Cli { crashes as "--crash NODE@START[+LENGTH]" }
+Options is cli.Cli {
+  crashes as "--crash NODE@START[+LENGTH]", stalls as "--stall NODE@START[+LENGTH]"
+}
 
 fn Options.setup(self) -> Setup {
   Setup {
@@ -29,6 +36,7 @@ fn Options.setup(self) -> Setup {
     latency: @latency,
     seed: @seed,
     crashes: @crashes,
+    network: Faults { loss: @loss, stalls: @stalls },
   }
 }
 

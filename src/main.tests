@@ -68,3 +68,10 @@ test "it says when it respaces, and why" with scenarios {
       == "145 ms: node 1 went silent with 30 steps to go; kept 0 snapshots, and respaced for 3 slots"
   })
 }
+
+test "a stall has to name a node, and a loss is a percentage" with scenarios {
+  with_tool(() => {
+    result = run_command(each("--stall 5@5", "--stall 1@x", "--loss 101", "--loss -1"))
+    expect result.exit_code == 2 and result.stdout == ""
+  })
+}

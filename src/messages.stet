@@ -17,7 +17,8 @@ pub data Orders {
 
 pub data Status {
   sent_at: Ms,
-  held: List<Size>,  // The wanted steps that it has finished.
+  held: List<Size>,          // The wanted steps that it has finished.
+  stalled_on: List<NodeId>,  // The holders that it has waited too long for a snapshot from.
 }
 
 pub type Message = orders(Orders) | status(Status) | fetch(step: Size) | snapshot(Snapshot)
@@ -28,6 +29,7 @@ pub data Envelope { from: NodeId, to: NodeId, message: Message }
 pub table Cause | text: Str {
   silent        | "went silent"
   restarted     | "lost its snapshots"
+  stalled       | "had a transfer stall"
   returned      | "is back"
 }
 

@@ -26,3 +26,22 @@ test "a snapshot takes longer, and longer still between racks" {
   expect span(arrivals(Network(slow, seed: 1), 0, 2, message)) == (7, 10)
   expect span(arrivals(Network(slow, seed: 1), 2, 3, message)) == (15, 18)
 }
+
+test "it loses about the share of messages that it's told to" {
+  expect 55 <= arrivals(Network(slow, 1, Faults { loss: 30 }), 1, 2, :fetch(1)).size <= 85
+  expect arrivals(Network(slow, 1, Faults { loss: 100 }), 1, 2, :fetch(1)) == []
+}
+
+test "a stall holds up only its node's snapshots, until every stall that follows on has ended" {
+  message = Message.snapshot(Snapshot.at_rest(:uniform))
+  stalls: List<Outage> = [
+    Outage { node: 1, start: 50, length: 50 },
+    Outage { node: 1, start: 0, length: 60 },
+    Outage { node: 2, start: 0 },
+  ]
+  network = Network(slow, 1, Faults { stalls })
+  expect span(arrivals(network, 1, 0, message)) == (107, 110)
+  expect arrivals(network, 2, 0, message) == []
+  expect span(arrivals(network, 0, 1, message)) == (7, 10)
+  expect span(arrivals(network, 1, 0, :fetch(1))) == (3, 6)
+}

@@ -3,7 +3,7 @@ import ./backward { exact_image }
 import ./holder { Holder }
 import ./imager { Imager }
 import ./messages { Envelope, Event, Outbox, imager_id }
-import ./network { Network }
+import ./network { Faults, Network }
 import ./outage { Outage }
 import ./sources { NodeId }
 import ./timing { Ms, Timing }
@@ -18,6 +18,7 @@ pub data Setup {
   latency: Count = 1,
   seed: Int = 1,
   crashes: List<Outage> = [],
+  network: Faults = Faults {},
 }
 
 fn Setup.timing(self) -> Timing { Timing { latency: @latency } }
@@ -47,7 +48,7 @@ fn Simulation.new(setup: Setup) -> Simulation {
     setup,
     imager: Imager(setup.steps, setup.slots, helper_ids, setup.timing()),
     helpers: List.filled(helper_ids.size, none),
-    network: Network(setup.timing(), setup.seed),
+    network: Network(setup.timing(), setup.seed, setup.network),
   }
 }
 

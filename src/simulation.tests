@@ -1,5 +1,6 @@
 import ./backward { uninterrupted_image }
 import ./messages { Cause }
+import ./network { Percent }
 import ./spacing { fewest_steps }
 import ./timing { consume_ms }
 
@@ -92,21 +93,61 @@ test "the imager finishes alone if every helper crashes at once" {
   expect changes.size == 3 and changes.all(((_, cause)) => cause == :silent)
 }
 
-type Tenths = Int where 0 <= it <= 25
+fn stalled_cluster(stall: Outage) -> Setup {
+  Setup { ..small_cluster(), network: Faults { stalls: [stall] } }
+}
+
+test "a transfer that stalls has the snapshots respaced without its sender" {
+  stall = Outage { node: each(1..4), start: 700, length: each(none, some(600)) }
+  changes = respacings(stalled_cluster(stall))
+  expect changes[0] == (stall.node, :stalled) and changes.all(((node, _)) => node == stall.node)
+}
+
+test "a short stall is waited out" {
+  expect respacings(stalled_cluster(Outage { node: each(1..4), start: 700, length: 100 })) == []
+}
+
+test "a helper whose fetch from the imager stalls is benched in its place" {
+  // The imager holds snapshots because its helper is late to start.
+  late = Outage { node: 1, start: 0, length: 700 }
+  setup = Setup { ..stalled_cluster(Outage { node: 0, start: 0 }), nodes: 2, crashes: [late] }
+  expect respacings(setup)[..3] == [(1, :silent), (1, :returned), (1, :stalled)]
+}
+
+test "a few lost messages are made up for without respacing" {
+  _ = checked_run(Setup { ..small_cluster(), seed: each(1..4), network: Faults { loss: 5 } })
+}
+
+test "the run finishes however many messages are lost" {
+  _ = respacings(Setup { ..small_cluster(), network: Faults { loss: each(30, 60, 90, 100) } })
+}
+
+type Moments = Int where 0 <= it <= 25
 
 // An outage whose times fall within a small run. Its node may not exist, which does no harm.
-data Mishap { node: Few, start: Tenths, length: Tenths? }
+data Mishap { node: Few, start: Moments, length: Moments? }
 
 fn Mishap.outage(self) -> Outage {
   Outage { node: @node, start: @start * 97, length: @length.map(length => 1 + length * length) }
 }
 
-test "whatever crashes, the image is that of an uninterrupted run" (
+test "whatever crashes, stalls or is lost, the image is that of an uninterrupted run" (
   steps: Steps,
   nodes: Few,
   slots: Few,
   seed: Int,
+  latency: Few,
   crashes: List<Mishap>,
+  stalls: List<Mishap>,
+  loss: Percent,
 ) {
-  _ = respacings(Setup { steps, nodes, slots, seed, crashes: crashes.map(crash => crash.outage()) })
+  _ = respacings(Setup {
+    steps,
+    nodes,
+    slots,
+    latency,
+    seed,
+    crashes: crashes.map(crash => crash.outage()),
+    network: Faults { loss, stalls: stalls.map(stall => stall.outage()) },
+  })
 }
