@@ -1,7 +1,7 @@
 // The rules of node 0. It's a holder like the others, and also runs the backward pass and the plan.
 import ./backward { BackwardPass }
 import ./holder { Holder }
-import ./messages { Cause, Envelope, Outbox, Respacing, Status, imager_id }
+import ./messages { Cause, Envelope, Orders, Outbox, Respacing, Status, imager_id }
 import ./plan { Plan }
 import ./roster { Roster }
 import ./sources { NodeId }
@@ -18,7 +18,7 @@ pub type Imager {
   timing: Timing,
   last_wanted: Map<NodeId, List<Size>>,  // What each helper was last told to hold.
   held: List<Size> = [],                 // What its own slots had when it last looked.
-  has_news: Bool = true,
+  has_news: Bool = true,                 // Whether the orders have to be worked out again.
 }
   claim every method { @pass.steps == old @pass.steps }
 
@@ -52,10 +52,9 @@ fn Imager.hear(edit self, helper: NodeId, status: Status, now: Ms, edit out: Out
     @announce(helper, :returned, edit out)
   }
 
-  @plan.note_held(helper, status.held)
+  if @plan.note_held(helper, status.held) { @has_news = true }
   if @plan.note_losses(helper, status.held) { @announce(helper, :restarted, edit out) }
   @note_stalls(helper, status.stalled_on, now, edit out)
-  @has_news = true
 }
 
 // The sender is blamed for a stall, unless that's the imager, which can't be done without. A
@@ -72,15 +71,16 @@ fn Imager.bench(edit self, helper: NodeId, cause: Cause, now: Ms, edit out: Outb
   @roster.bench(helper, now)
   @plan.set_helpers(@roster.active())
   @announce(helper, cause, edit out)
-  @has_news = true
 }
 
-fn Imager.announce(self, node: NodeId, cause: Cause, edit out: Outbox) {
+// Tells the user that the snapshots were respaced. The nodes hear of it in their next orders.
+fn Imager.announce(edit self, node: NodeId, cause: Cause, edit out: Outbox) {
+  @has_news = true
   out.events.push(:respaced(Respacing {
     node,
     cause,
     next_step: @pass.next,
-    kept: @plan.built_count(),
+    kept: @plan.known().size,
     slots: @plan.total_slots(),
   }))
 }
@@ -106,12 +106,13 @@ pub fn Imager.tick(edit self, now: Ms, edit out: Outbox) {
 // Orders are sent when they change, and again at each heartbeat in case they didn't arrive.
 fn Imager.give_orders(edit self, is_heartbeat: Bool, now: Ms, edit out: Outbox) {
   @plan.update(@pass.next)
-  @holder.obey(@plan.orders_for(imager_id, now), now, edit out)
+  known = @plan.known()
+  @holder.obey(Orders { sent_at: now, wanted: @plan.wanted_on(imager_id), known }, now, edit out)
   for helper, edit last_wanted in @last_wanted {
-    orders = @plan.orders_for(helper, now)
-    if is_heartbeat or orders.wanted != last_wanted {
-      last_wanted = orders.wanted
-      out.send(imager_id, helper, :orders(orders))
+    wanted = @plan.wanted_on(helper)
+    if is_heartbeat or wanted != last_wanted {
+      last_wanted = wanted
+      out.send(imager_id, helper, :orders(Orders { sent_at: now, wanted, known }))
     }
   }
 }

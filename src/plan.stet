@@ -1,9 +1,9 @@
 // The imager's plan of which node holds which step. It only learns what has happened from the
 // nodes' statuses, so it may be behind.
-import ./messages { Location, Orders, imager_id }
+import ./messages { Location, imager_id }
 import ./sources { NodeId }
 import ./spacing
-import ./timing { Ms, consume_ms, step_ms }
+import ./timing { consume_ms, step_ms }
 
 // Reversing a gap takes longer than computing it once, because of transfers and repeats.
 const lead_factor = 2
@@ -39,8 +39,6 @@ pub fn Plan.new(steps: Size, slots_per_node: Size, helpers: [NodeId]) -> Plan {
 }
 
 pub fn Plan.total_slots(self) -> Size { @lenders.size * @slots_per_node }
-
-pub fn Plan.built_count(self) -> Size { @marks.count(mark => mark.stage is :built) }
 
 // How many slots to space the snapshots for. Up to half are left over for working ahead, which cuts
 // the waiting but repeats more steps, as long as the helpers can keep up with those.
@@ -130,28 +128,40 @@ fn Plan.steps_to_compute(self, node: NodeId) -> Int {
   total
 }
 
-// Once the imager has a copy of a step, the helper's slot is free again.
-pub fn Plan.note_held(edit self, node: NodeId, held: [Size]) {
+// Once the imager has a copy of a step, the helper's slot is free again. Returns true if any of
+// this was news.
+pub fn Plan.note_held(edit self, node: NodeId, held: [Size]) -> ignorable Bool {
+  var is_news = false
   for edit mark in @marks {
-    is_expected = mark.holder == node or node == imager_id
-    if is_expected and mark.stage is not :waiting and held.has(mark.step) {
+    is_awaited = if mark.holder == node {
+      mark.stage is :ordered
+    } else {
+      node == imager_id and mark.stage is not :waiting
+    }
+
+    if is_awaited and held.has(mark.step) {
       mark.holder = node
       mark.stage = :built
+      is_news = true
     }
   }
+
+  is_news
 }
 
-pub fn Plan.orders_for(self, node: NodeId, now: Ms) -> Orders {
+pub fn Plan.known(self) -> List<Location> {
+  @marks
+    .filter(mark => mark.stage is :built)
+    .map(mark => Location { step: mark.step, holder: mark.holder })
+}
+
+pub fn Plan.wanted_on(self, node: NodeId) -> List<Size> {
   var wanted = if node == imager_id { @steps_to_prefetch() } else { List<Size>() }
-  var known = List<Location>()
   for mark in @marks {
     if mark.holder == node and mark.stage is not :waiting { wanted.push(mark.step) }
-    if mark.stage is :built {
-      known.push(Location { step: mark.step, holder: mark.holder })
-    }
   }
 
-  Orders { sent_at: now, wanted, known }
+  wanted
 }
 
 // The imager's free slots go to the very next steps, with none skipped. So it always has a slot for

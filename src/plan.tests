@@ -15,7 +15,7 @@ fn Rehearsal.consume_one(edit self) {
   var rounds = 0
   loop {
     @plan.update(@cursor)
-    known = @plan.orders_for(imager_id, 0).known
+    known = @plan.known()
     if known.has(Location { step: @cursor, holder: imager_id }) { break }
     for node in 0..@nodes { @carry_out_orders(node) }
     rounds += 1
@@ -26,14 +26,14 @@ fn Rehearsal.consume_one(edit self) {
 }
 
 fn Rehearsal.carry_out_orders(edit self, node: NodeId) {
-  orders = @plan.orders_for(node, 0)
-  expect orders.wanted.size <= @plan.slots_per_node
-  for step in orders.wanted {
-    nearest = orders.known.map(place => place.step).filter(known => known <= step).max() else 0
+  wanted = @plan.wanted_on(node)
+  expect wanted.size <= @plan.slots_per_node
+  for step in wanted {
+    nearest = @plan.known().map(place => place.step).filter(known => known <= step).max() else 0
     @steps_computed += step - nearest
   }
 
-  @plan.note_held(node, orders.wanted)
+  @plan.note_held(node, wanted)
 }
 
 fn Rehearsal.run_to(edit self, cursor: Size) {
@@ -67,35 +67,32 @@ test "with a slot for every step, nothing is repeated" {
 test "a snapshot isn't ordered until the one below it is built" {
   var plan = Plan(9, 3, [1])
   plan.update(9)
-  expect plan.orders_for(1, 0).wanted == [4]
+  expect plan.wanted_on(1) == [4]
   plan.note_held(1, [4])
   plan.update(9)
-  expect plan.orders_for(1, 0)
-    == Orders { sent_at: 0, wanted: [4, 7], known: [Location { step: 4, holder: 1 }] }
+  expect plan.wanted_on(1) == [4, 7] and plan.known() == [Location { step: 4, holder: 1 }]
 }
 
 test "a helper's slot is freed once the imager has its step" {
   var plan = Plan(1, 1, [1])
   plan.update(1)
-  expect plan.orders_for(imager_id, 0).wanted == []
+  expect plan.wanted_on(imager_id) == []
   plan.note_held(1, [1])
-  expect plan.orders_for(imager_id, 0).wanted == [1] and plan.orders_for(1, 0).wanted == [1]
+  expect plan.wanted_on(imager_id) == [1] and plan.wanted_on(1) == [1]
   plan.note_held(imager_id, [1])
-  expect plan.orders_for(imager_id, 0).wanted == [1] and plan.orders_for(1, 0).wanted == []
+  expect plan.wanted_on(imager_id) == [1] and plan.wanted_on(1) == []
 }
-
-fn Plan.built(self) -> List<Location> { @orders_for(imager_id, 0).known }
 
 test "the survivors are kept when a holder is lost, and nothing more is planned on it" {
   var rehearsal = Rehearsal(300, slots: 4, nodes: 5)
   rehearsal.run_to(290)
-  before = rehearsal.plan.built()
+  before = rehearsal.plan.known()
   expect before.any(place => place.holder == 2)
   rehearsal.plan.set_helpers([1, 3, 4])
-  expect rehearsal.plan.built() == before.filter(place => place.holder != 2)
+  expect rehearsal.plan.known() == before.filter(place => place.holder != 2)
   while rehearsal.cursor > 0 {
     rehearsal.consume_one()
-    expect rehearsal.plan.orders_for(2, 0).wanted == []
+    expect rehearsal.plan.wanted_on(2) == []
   }
 }
 
@@ -103,7 +100,7 @@ test "survivors that are bunched below a long gap make way" {
   var plan = Plan(100, 4, [1, 2])
   plan.marks = [20, 21, 22, 40].map(step => Mark { step, holder: 1, room: 0, stage: :built })
   plan.set_helpers([1])
-  expect plan.built().map(place => place.step) == [40]
+  expect plan.known().map(place => place.step) == [40]
 }
 
 test "a helper that no longer has what it built has lost it" {
@@ -112,7 +109,7 @@ test "a helper that no longer has what it built has lost it" {
   expect not plan.note_losses(1, [])
   plan.note_held(1, [4])
   expect not plan.note_losses(1, [4])
-  expect plan.note_losses(1, []) and plan.built() == []
+  expect plan.note_losses(1, []) and plan.known() == []
 }
 
 // Some steps are consumed, the nodes get a few rounds of work done, and then the helpers change.
