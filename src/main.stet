@@ -18,6 +18,7 @@ data Options {
   // hold up the snapshots that a node sends from START ms, for LENGTH ms or for good
   stalls: List<Outage>,
   loss: Percent = 0,  // lose this percentage of all messages
+  trace: Bool,        // also print each stretch that's rebuilt and each step that's consumed
   numbers: Bool,      // print the image's integers in place of the picture
 }
   where crashes.all(crash => 1 <= crash.node < nodes),
@@ -43,7 +44,7 @@ fn Options.setup(self) -> Setup {
 fn run(options: Options, print: fn([u8]) fails io.Error) {
   setup = options.setup()
   outcome = simulation.run(setup, (now, event) => {
-    if event is :respaced(change) { print(report.respacing(now, change)) }
+    if options.trace or event is :respaced(_) { print(report.event_line(now, event)) }
   })
 
   print(if options.numbers { report.numbers(outcome.image) } else { report.picture(outcome.image) })

@@ -1,7 +1,7 @@
 // These tests run the real main on a simulated machine.
 import codec
 import sha256
-import server/scenarios { CommandResult, run_command, start_command }
+import server/scenarios { CommandResult, run_command }
 
 fn with_tool(scene: fn()) { scenarios.run(main, autostart: false, scene) }
 
@@ -73,5 +73,35 @@ test "a stall has to name a node, and a loss is a percentage" with scenarios {
   with_tool(() => {
     result = run_command(each("--stall 5@5", "--stall 1@x", "--loss 101", "--loss -1"))
     expect result.exit_code == 2 and result.stdout == ""
+  })
+}
+
+test "--trace shows where each stretch comes from" with scenarios {
+  with_tool(() => {
+    output = run_command("--steps 3 --nodes 2 --slots 2 --trace").stdout
+    events = output.lines().filter_map(line => line.cut_text(" ms: ").1)
+    expect events == [
+      "node 1 builds step 2 from rest, in about 20 ms",
+      "node 1 builds step 3 from its own step 2, in about 10 ms",
+      "node 0 builds step 3 from step 3 on node 1, in about 7 ms",
+      "node 0 builds step 2 from step 2 on node 1, in about 7 ms",
+      "node 1 builds step 1 from rest, in about 10 ms",
+      "step 3 is consumed",
+      "node 0 builds step 1 from step 1 on node 1, in about 7 ms",
+      "step 2 is consumed",
+      "step 1 is consumed",
+    ]
+  })
+}
+
+test "the same command prints the same report, and another seed gives the same image"
+    with scenarios {
+  with_tool(() => {
+    command = "--steps 40 --loss 20 --crash 1@500+200 --stall 2@600 --numbers"
+    first = run_command(command).stdout
+    other = run_command("{command} --seed 2").stdout
+    expect run_command(command).stdout == first and other != first
+    expect other.lines().first_where(line => line.starts_with("checksum"))
+      == first.lines().first_where(line => line.starts_with("checksum"))
   })
 }

@@ -1,8 +1,9 @@
 // Turns results into the text that the command prints.
 import codec
 import sha256
-import ./messages { Respacing }
+import ./messages { Event, Respacing }
 import ./simulation { Outcome, Setup }
+import ./sources { NodeId, Source }
 import ./timing { Ms }
 import ./wave { Cells, height, margin, width }
 
@@ -45,10 +46,31 @@ fn strengths(image: Cells, row: Size) -> List<Int> {
   shown.map(value => max(value, 0) * (row - margin))
 }
 
-pub fn respacing(now: Ms, change: Respacing) -> Text {
-  news = "node {change.node} {change.cause.text} with {change.next_step.with_noun("step", "steps")} to go"
+pub fn event_line(now: Ms, event: Event) -> Text {
+  what = match event {
+    :rebuilding(node, target, source) => stretch(node, target, source)
+    :consumed(step) => "step {step} is consumed"
+    :respaced(change) => respacing(change)
+  }
+
+  "{now} ms: {what}\n"
+}
+
+fn stretch(node: NodeId, target: Size, source: Source) -> Text {
+  from: Text = match source.origin {
+    :at_rest => "rest"
+    :own_slot => "its own step {source.step}"
+    :peer(holder) => "step {source.step} on node {holder}"
+  }
+
+  "node {node} builds step {target} from {from}, in about {source.estimate(target)} ms"
+}
+
+fn respacing(change: Respacing) -> Text {
+  to_go = change.next_step.with_noun("step", "steps")
   kept = change.kept.with_noun("snapshot", "snapshots")
-  "{now} ms: {news}; kept {kept}, and respaced for {change.slots.with_noun("slot", "slots")}\n"
+  slots = change.slots.with_noun("slot", "slots")
+  "node {change.node} {change.cause.text} with {to_go} to go; kept {kept}, and respaced for {slots}"
 }
 
 pub fn summary(setup: Setup, outcome: Outcome) -> Text {
