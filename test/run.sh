@@ -1,9 +1,35 @@
 #!/bin/sh
-# Tests the built program, $PROGRAM. It runs in an empty folder.
+# Runs the built program, $PROGRAM, at sizes that the other tests don't reach.
 set -eu
 
-"$PROGRAM" > out
-grep -q '^checksum  *587858cc753364b6$' out
+# Runs the program, and leaves what it prints in the file out.
+run() { "$PROGRAM" "$@" > out; }
+
+checksum() { awk '$1 == "checksum" { print $2 }' out; }
+
+expect_checksum() {
+  expected=$1
+  shift
+  run "$@"
+  if [ "$(checksum)" != "$expected" ]; then
+    echo "$*: expected checksum $expected, but got $(checksum)"
+    exit 1
+  fi
+}
+
+# One node with a slot for every step is an uninterrupted run.
+usual=587858cc753364b6
+expect_checksum $usual --nodes 1 --slots 600
+grep -q '^repeated steps  0$' out
+
+expect_checksum $usual
+expect_checksum $usual --crash 2@8000 --stall 3@12000+500
+expect_checksum $usual --crash 1@7000 --crash 2@7000 --crash 3@7000 --crash 4@7000+5000
+expect_checksum $usual --nodes 100 --slots 1 --loss 10
+expect_checksum $usual --latency 50 --loss 30
+
+run --steps 10000 --nodes 1 --slots 200
+expect_checksum "$(checksum)" --steps 10000 --nodes 9 --loss 5 --crash 3@150000 --stall 5@200000
 
 code=0
 "$PROGRAM" --steps 0 2> err || code=$?
