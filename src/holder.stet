@@ -112,6 +112,7 @@ fn Holder.start_stretch(self, target: Size, now: Ms, edit out: Outbox) -> Slot {
   claim result.target == target
   claim match result.content {
     :filled(snapshot) => snapshot.step <= target
+      and (snapshot.step == 0 or @slots.any(slot => slot.step() == snapshot.step))
     :awaited(fetch) => fetch.from.step <= target and @known.has(fetch.from)
   }
 
