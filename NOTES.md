@@ -16,3 +16,26 @@
 5. When a holder crashes or a transfer stalls, the remaining snapshots are respaced and my run still
    finishes, even if only the imager is left.
 6. The same command always prints the same report.
+
+## Other rules
+- A forward step takes 10 ms on any node, and consuming one takes 20. A node does one at a time.
+- A message takes from `--latency` to twice that. A snapshot takes 4 ms more within a rack of three
+  nodes, and 12 ms more between racks. Transfers don't slow each other down.
+- A stretch's estimated cost is 10 ms a step, plus a running average of that node's fetches from
+  the holder. A tie goes to the later snapshot. The choice is made when the stretch starts.
+- Repeated steps are all the forward steps that any node computed, less `--steps`. They include
+  work that a crash or a new plan threw away, and leave out recording the echoes.
+- The forward pass lasts until the imager has the last step. Waiting is any later time in which it
+  doesn't have the next one, even if it's computing that itself.
+- Nodes repeat themselves at a heartbeat of 4 × latency + 20 ms. After six, a silent helper counts as
+  crashed and a transfer as stalled. Anything shorter is waited out.
+- A stall benches its sender, or its receiver if the sender is the imager. A benched helper's
+  snapshots are given up. The first bench lasts 24 heartbeats, and each is twice the last until the
+  helper delivers a snapshot to the imager.
+- Respacing keeps the surviving snapshots, unless a long gap above them needs their slots.
+- The imager uses every helper that answers, even on a network so slow that it would finish sooner
+  alone.
+- A fault that starts after the run has ended does nothing.
+- The counts only have to fit in 31 bits. A run too large for memory isn't refused beforehand.
+- The rock is fixed, at 80 by 40 cells. The picture leaves out the margins and amplifies the deeper
+  rows, while `--numbers` and the checksum cover every cell as it is.
