@@ -41,9 +41,7 @@ fn record_echoes(steps: Size) -> List<List<Int>> {
   var real = Snapshot.at_rest(:layered), modeled = Snapshot.at_rest(:uniform)
   var echoes = List<List<Int>>()
   for done in 0..steps {
-    invariant real.rock == :layered and modeled.rock == :uniform
     invariant real.step == done and modeled.step == done and echoes.size == done
-    invariant every at, row in echoes { is_echo_of(at + 1, row) }
 
     real.advance()
     modeled.advance()

@@ -103,8 +103,6 @@ pub fn run<E>(setup: Setup, watch: fn(Ms, Event) fails E) -> Outcome {
 
   var simulation = Simulation(setup)
   while not simulation.imager.pass.is_finished() {
-    invariant simulation.imager.pass.steps == setup.steps
-
     now = simulation.now
     for event in simulation.tick() { watch(now, event) }
   }

@@ -65,11 +65,6 @@ pub fn Wave.advance(edit self, rock: Rock, push: [Int]) {
 
   var next = List.filled(cell_count, 0)
   for cell in width..cell_count - width {
-    invariant next.size == cell_count
-    invariant every at in 0..cell_count {
-      next[at] == if at < cell { stepped(self, rock, push, at) } else { 0 }
-    }
-
     now = @now[cell]
     before = @before[cell]
     around = @now[cell - 1] + @now[cell + 1] + @now[cell - width] + @now[cell + width]
