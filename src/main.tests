@@ -105,3 +105,11 @@ test "the same command prints the same report, and another seed gives the same i
       == first.lines().first_where(line => line.starts_with("checksum"))
   })
 }
+
+test "the longest outage that can be written is the same as one that never ends" with scenarios {
+  with_tool(() => {
+    command = "--steps 30 {each("--stall", "--crash")} 1@{each(0, 5)}"
+    longest = run_command("{command}+72057594037927936")
+    expect longest.exit_code == 0 and longest == run_command(command)
+  })
+}

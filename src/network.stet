@@ -8,7 +8,8 @@ import ./timing { Ms, Timing, far_transfer_ms, near_transfer_ms }
 
 const nodes_per_rack = 3
 
-data InFlight { arrives_at: Ms, envelope: Envelope }
+// A stall may end after the last moment that fits in an Ms.
+data InFlight { arrives_at: Int, envelope: Envelope }
 
 fn arrives_first(a: InFlight, b: InFlight) -> Bool { a.arrives_at < b.arrives_at }
 
@@ -29,8 +30,8 @@ fn transfer_ms(from: NodeId, to: NodeId) -> Ms {
 }
 
 // How long a snapshot that's sent now is held up, or none if that's forever.
-fn Faults.stall_ms(self, sender: NodeId, now: Ms) -> Ms? {
-  var until = now
+fn Faults.stall_ms(self, sender: NodeId, now: Ms) -> Int? {
+  var until: Int = now
   while @stalls.first_where(stall => stall.covers(sender, until)) is some(stall) {
     until = stall.start + try stall.length
   }
@@ -40,7 +41,7 @@ fn Faults.stall_ms(self, sender: NodeId, now: Ms) -> Ms? {
 
 pub fn Network.send(edit self, take envelope: Envelope, now: Ms) {
   if @rng.below(100) < @faults.loss { return }
-  var arrives_at = now + @timing.latency + @rng.below(@timing.latency + 1)
+  var arrives_at: Int = now + @timing.latency + @rng.below(@timing.latency + 1)
   if envelope.message is :snapshot(_) {
     stalled_ms = @faults.stall_ms(envelope.from, now) else return
     arrives_at += stalled_ms + transfer_ms(envelope.from, envelope.to)

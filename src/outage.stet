@@ -5,7 +5,7 @@ import ./timing { Ms }
 // it never ends.
 pub data Outage { node: NodeId, start: Ms, length: Ms? = none }
 
-pub fn Outage.covers(self, node: NodeId, now: Ms) -> Bool {
+pub fn Outage.covers(self, node: NodeId, now: Int) -> Bool {
   node == @node and @start <= now and (@length is not some(length) or now < @start + length)
 }
 
