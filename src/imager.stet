@@ -21,9 +21,10 @@ pub type Imager {
   has_news: Bool = true,                 // Whether the orders have to be worked out again.
 }
   claim every method { @pass.steps == old @pass.steps }
+  claim every method { @holder.capacity == old @holder.capacity }
 
 pub fn Imager.new(steps: Size, slots: Size, helpers: [NodeId], timing: Timing) -> Imager {
-  claim result.pass.steps == steps
+  claim result.pass.steps == steps and result.holder.capacity == slots
 
   Imager {
     pass: BackwardPass(steps),

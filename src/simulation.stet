@@ -41,6 +41,18 @@ type Simulation {
   steps_computed: Size = 0,
   most_slots_used: Size = 0,
 }
+  // Every node has the slots that the user gave it, and uses no more, even after a restart.
+  claim has_slots(@imager.holder, @setup.slots)
+  claim every place in @helpers {
+    if place is some(helper) { has_slots(helper, @setup.slots) }
+  }
+
+  claim @most_slots_used <= @setup.slots
+  claim every method { @setup == old @setup }
+
+spec fn has_slots(node: Holder, slots: Int) -> Bool {
+  node.capacity == slots and node.slots_in_use() <= slots
+}
 
 fn Simulation.new(setup: Setup) -> Simulation {
   helper_ids: List<NodeId> = List.filled_by(setup.nodes - 1, at => at + 1)
@@ -100,6 +112,8 @@ pub fn run<E>(setup: Setup, watch: fn(Ms, Event) fails E) -> Outcome {
       result.image[cell] == exact_image(setup.steps, setup.steps, cell)
     }
   }
+
+  claim if succeeds { result.most_slots_used <= setup.slots }
 
   var simulation = Simulation(setup)
   while not simulation.imager.pass.is_finished() {

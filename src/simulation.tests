@@ -81,6 +81,25 @@ test "a helper that restarts is used again" {
   expect respacings(setup) == [(1, :silent), (1, :returned)]
 }
 
+test "a helper that restarts is empty, and has the same slots as before" {
+  setup = Setup { ..small_cluster(), crashes: [Outage { node: 1, start: 700, length: 1 }] }
+  var simulation = Simulation(setup)
+  for _ in 0..700 { _ = simulation.tick() }
+  expect simulation.helpers[0] is some(before) and before.slots_in_use() > 0
+  _ = simulation.tick()
+  expect simulation.helpers[0] is none
+  simulation.crash_and_start_helpers()
+  expect simulation.helpers[0] is some(after) and (after.slots_in_use(), after.capacity) == (0, 3)
+}
+
+test "the fullest node can be a helper or the imager" {
+  // Its helper holds every step before the imager has fetched any.
+  var simulation = Simulation(Setup { steps: 9, nodes: 2, slots: 9 })
+  while simulation.imager.holder.slots_in_use() == 0 { _ = simulation.tick() }
+  expect simulation.most_slots_used == 9
+  expect checked_run(Setup { steps: 7, nodes: 1, slots: 9 }).most_slots_used == 7
+}
+
 test "a restart that's too quick to be missed is noticed by what it lost" {
   setup = Setup { ..small_cluster(), crashes: [Outage { node: 1, start: 700, length: 1 }] }
   expect respacings(setup) == [(1, :restarted)]
