@@ -3,7 +3,7 @@
 import ./messages { Envelope, Location, Orders, Outbox, Status, imager_id }
 import ./snapshot { Snapshot }
 import ./sources { NodeId, Source }
-import ./timing { Ms, Timing, step_ms }
+import ./timing { Ms, Timing, near_transfer_ms, step_ms }
 
 data Fetch { from: Location, started_at: Ms, asked_at: Ms }
 
@@ -38,10 +38,21 @@ pub type Holder {
 }
   // No node exceeds its snapshot slots.
   claim @slots.size <= @capacity
-  claim every method { @capacity == old @capacity }
+  claim every method { @capacity == old @capacity and @id == old @id }
+  claim @slots.all_distinct(slot => slot.target)
+  claim every slot in @slots {
+    if slot.content is :awaited(fetch) { fetch.from.holder != @id }
+  }
+
+  // Whatever code takes on a new step has to start it from the cheapest snapshot.
+  claim every method {
+    every slot in @slots {
+      (old @slots).any(had => had.target == slot.target) or @is_cheapest(slot)
+    }
+  }
 
 pub fn Holder.new(id: NodeId, capacity: Size, timing: Timing) -> Holder {
-  claim result.capacity == capacity
+  claim result.capacity == capacity and result.id == id
 
   Holder { id, capacity, timing }
 }
@@ -78,6 +89,20 @@ pub fn Holder.receive(edit self, take envelope: Envelope, now: Ms, edit out: Out
 }
 
 pub fn Holder.obey(edit self, orders: Orders, now: Ms, edit out: Outbox) {
+  spec is_latest = orders.sent_at >= old @ordered_at
+  claim if is_latest { @known == orders.known } else { identical(self, old self) }
+
+  // Each stretch that it starts or starts over is from the cheapest snapshot that really exists.
+  claim every slot in @slots {
+    (old @slots).has(slot) or (@is_cheapest(slot) and slot.starts_from(old @slots, orders.known))
+  }
+
+  // It frees what isn't wanted, and leaves nothing out of orders that fit.
+  claim if is_latest { @slots.all(slot => orders.wanted.has(slot.target)) }
+  claim if is_latest and orders.wanted.size <= @capacity {
+    every target in orders.wanted { @has_slot_for(target) }
+  }
+
   if orders.sent_at < @ordered_at { return }
   @ordered_at = orders.sent_at
   @known = orders.known
@@ -88,16 +113,26 @@ pub fn Holder.obey(edit self, orders: Orders, now: Ms, edit out: Outbox) {
     orders.wanted.has(slot.target) and not is_in_vain
   })
 
-  for target in orders.wanted {
+  for at, target in orders.wanted {
+    invariant @slots.all(slot => orders.wanted.has(slot.target))
+    invariant @slots.all_distinct(slot => slot.target)
+    invariant if orders.wanted.size <= @capacity {
+      every done in 0..at { @has_slot_for(orders.wanted[done]) }
+    }
+
+    proof pigeonhole(@slots, slot => slot.target, orders.wanted)
     if @slots.size < @capacity and not @slots.any(slot => slot.target == target) {
       @slots.push(@start_stretch(target, now, edit out))
     }
   }
 }
 
+pub spec fn Holder.has_slot_for(self, step: Int) -> Bool { @slots.any(slot => slot.target == step) }
+
 // The estimated time to fill a slot from a snapshot of this step, which is on this node.
 spec fn Holder.cost_from(self, step: Int, holder: NodeId, target: Int) -> Int {
-  (if holder == @id { 0 } else { @fetch_estimate(holder) }) + (target - step) * step_ms
+  fetching = @fetch_times.get(holder) else (3 * @timing.latency + near_transfer_ms)
+  (if holder == @id { 0 } else { fetching }) + (target - step) * step_ms
 }
 
 spec fn Holder.cost_of(self, slot: Slot) -> Int {
@@ -107,28 +142,35 @@ spec fn Holder.cost_of(self, slot: Slot) -> Int {
   }
 }
 
+// Nothing is cheaper: not the wave at rest, one of its own slots, or a peer's snapshot.
+spec fn Holder.is_cheapest(self, slot: Slot) -> Bool {
+  cost = @cost_of(slot)
+  beats_own = every other in @slots {
+    if other.content is :filled(own) and own.step <= slot.target {
+      cost <= @cost_from(own.step, @id, slot.target)
+    }
+  }
+
+  beats_peers = every place in @known {
+    if place.holder != @id and place.step <= slot.target {
+      cost <= @cost_from(place.step, place.holder, slot.target)
+    }
+  }
+
+  cost <= @cost_from(0, @id, slot.target) and beats_own and beats_peers
+}
+
+// It starts at or below its target, from something that the node really has or has heard of.
+spec fn Slot.starts_from(self, own: [Slot], known: [Location]) -> Bool {
+  match @content {
+    :filled(snapshot) => snapshot.step <= @target
+      and (snapshot.step == 0 or own.any(slot => slot.step() == snapshot.step))
+    :awaited(fetch) => fetch.from.step <= @target and known.has(fetch.from)
+  }
+}
+
 fn Holder.start_stretch(self, target: Size, now: Ms, edit out: Outbox) -> Slot {
-  // It starts at or below its target, from something that it really has or has heard of.
-  claim result.target == target
-  claim match result.content {
-    :filled(snapshot) => snapshot.step <= target
-      and (snapshot.step == 0 or @slots.any(slot => slot.step() == snapshot.step))
-    :awaited(fetch) => fetch.from.step <= target and @known.has(fetch.from)
-  }
-
-  // Nothing is cheaper: not the wave at rest, one of its own slots, or a peer's snapshot.
-  claim @cost_of(result) <= @cost_from(0, @id, target)
-  claim every slot in @slots {
-    if slot.content is :filled(own) and own.step <= target {
-      @cost_of(result) <= @cost_from(own.step, @id, target)
-    }
-  }
-
-  claim every place in @known {
-    if place.holder != @id and place.step <= target {
-      @cost_of(result) <= @cost_from(place.step, place.holder, target)
-    }
-  }
+  claim result.target == target and result.starts_from(@slots, @known) and @is_cheapest(result)
 
   source = @cheapest_source(target)
   out.events.push(:rebuilding(@id, target, source))

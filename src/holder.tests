@@ -95,6 +95,35 @@ test "once a peer has been slow, it prefers an earlier snapshot on another" {
   expect bench.last_source() == Source { step: 8, origin: :peer(3), fetch_ms: 7 }
 }
 
+test "its own slots, its peers' and the wave at rest all compete to start a stretch" {
+  var bench = Bench(4)
+  bench.order([5])
+  bench.wait(50)
+  bench.out.events.clear()
+  known: List<Location> = [Location { step: 5, holder: 2 }, Location { step: 8, holder: 3 }]
+  bench.order([5, 2, 7, 9], known)
+  expect bench.out.events == [
+    :rebuilding(1, 2, Source.at_rest()),
+    :rebuilding(1, 7, Source { step: 5, origin: :own_slot, fetch_ms: 0 }),
+    :rebuilding(1, 9, Source { step: 8, origin: :peer(3), fetch_ms: 7 }),
+  ]
+  bench.deliver(3, :snapshot(snapshot_of(8)))
+  bench.wait(50)
+  expect bench.held() == [5, 2, 7, 9] and bench.out.steps_computed == 5 + 2 + 2 + 1
+}
+
+test "a peer's estimate moves halfway to each fetch, counted from the first request" {
+  var bench = Bench(1)
+  known: List<Location> = [Location { step: 9, holder: 2 }]
+  for (target, took, expected) in [(10, 41, 7), (11, 10, 24), (12, 0, 17)] {
+    bench.order([target], known)
+    expect bench.last_source()?.fetch_ms == expected
+    bench.wait(took)
+    bench.deliver(2, :snapshot(snapshot_of(9)))
+    bench.order([], known)
+  }
+}
+
 test "a fetch starts over if its snapshot has gone" {
   var bench = Bench(1)
   bench.order([9], known: [Location { step: 8, holder: 2 }, Location { step: 4, holder: 3 }])
