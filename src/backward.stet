@@ -35,7 +35,7 @@ pub spec fn exact_image(steps: Int, used: Int, cell: Int) -> Int {
 // Stands in for the field survey, which happens before any node starts. It returns one row of
 // echoes for each step from the first.
 fn record_echoes(steps: Size) -> List<List<Int>> {
-  claim result.size == steps
+  claim result.size == steps and Snapshot.advance.calls.size == 2 * steps
   claim every at, row in result { is_echo_of(at + 1, row) }
 
   var real = Snapshot.at_rest(:layered), modeled = Snapshot.at_rest(:uniform)

@@ -231,6 +231,8 @@ pub fn Holder.repeat_requests(edit self, now: Ms, edit out: Outbox) {
 
 // Spends one millisecond on the latest unfinished step, since that will be consumed first.
 pub fn Holder.work(edit self, edit out: Outbox) {
+  claim out.steps_computed == old out.steps_computed + Snapshot.advance.calls.size
+
   at = @slots.find_max_by(slot => (slot.needs_work(), slot.target)) else return
   edit slot = @slots[at]
   if not slot.needs_work() { return }

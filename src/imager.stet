@@ -4,6 +4,7 @@ import ./holder { Holder }
 import ./messages { Cause, Envelope, Orders, Outbox, Respacing, Status, imager_id }
 import ./plan { Plan }
 import ./roster { Roster }
+import ./snapshot { Snapshot }
 import ./sources { NodeId }
 import ./timing { Ms, Timing, consume_ms }
 
@@ -20,8 +21,14 @@ pub type Imager {
   held: List<Size> = [],                 // What its own slots had when it last looked.
   has_news: Bool = true,                 // Whether the orders have to be worked out again.
 }
+  claim @pass.next > 0 or @consuming_ms == 0
   claim every method { @pass.steps == old @pass.steps }
   claim every method { @holder.capacity == old @holder.capacity }
+
+// Each millisecond goes to the forward pass, to waiting or to consuming.
+pub spec fn Imager.elapsed_ms(self) -> Int {
+  @forward_ms + @waiting_ms + (@pass.steps - @pass.next) * consume_ms + @consuming_ms
+}
 
 pub fn Imager.new(steps: Size, slots: Size, helpers: [NodeId], timing: Timing) -> Imager {
   claim result.pass.steps == steps and result.holder.capacity == slots
@@ -88,6 +95,9 @@ fn Imager.announce(edit self, node: NodeId, cause: Cause, edit out: Outbox) {
 
 // One millisecond in the life of the imager.
 pub fn Imager.tick(edit self, now: Ms, edit out: Outbox) {
+  claim out.steps_computed == old out.steps_computed + Snapshot.advance.calls.size
+  claim if old @pass.next > 0 { @elapsed_ms() == (old self).elapsed_ms() + 1 }
+
   if @pass.is_finished() { return }
   status = @holder.status(now)
   is_heartbeat = now % @timing.heartbeat() == 0

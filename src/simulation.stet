@@ -5,8 +5,9 @@ import ./imager { Imager }
 import ./messages { Envelope, Event, Outbox, imager_id }
 import ./network { Faults, Network }
 import ./outage { Outage }
+import ./snapshot { Snapshot }
 import ./sources { NodeId }
-import ./timing { Ms, Timing }
+import ./timing { Ms, Timing, consume_ms }
 import ./wave { Cells, cell_count }
 
 pub type Count = Int where 1 <= it < 1 << 31
@@ -48,6 +49,7 @@ type Simulation {
   }
 
   claim @most_slots_used <= @setup.slots
+  claim @now == @imager.elapsed_ms()
   claim every method { @setup == old @setup }
 
 spec fn has_slots(node: Holder, slots: Int) -> Bool {
@@ -84,6 +86,9 @@ fn Simulation.deliver(edit self, take envelope: Envelope, edit out: Outbox) {
 }
 
 fn Simulation.tick(edit self) -> List<Event> {
+  require not @imager.pass.is_finished()
+  claim @steps_computed == old @steps_computed + Snapshot.advance.calls.size
+
   @crash_and_start_helpers()
   var out = Outbox {}
   while @network.next_arrival(@now) is some(envelope) { @deliver(envelope, edit out) }
@@ -115,8 +120,21 @@ pub fn run<E>(setup: Setup, watch: fn(Ms, Event) fails E) -> Outcome {
 
   claim if succeeds { result.most_slots_used <= setup.slots }
 
+  // Every forward step that's computed anywhere is counted as a repeat, apart from the first pass
+  // and the two that record the echoes.
+  claim if succeeds {
+    result.repeated_steps == Snapshot.advance.calls.size - 3 * setup.steps
+  }
+
+  // The waiting is all the time that went to neither the forward pass nor consuming.
+  claim if succeeds {
+    result.waiting_ms == result.total_ms - result.forward_ms - setup.steps * consume_ms
+  }
+
   var simulation = Simulation(setup)
   while not simulation.imager.pass.is_finished() {
+    invariant simulation.steps_computed == Snapshot.advance.calls.size - 2 * setup.steps
+
     now = simulation.now
     for event in simulation.tick() { watch(now, event) }
   }

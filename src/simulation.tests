@@ -2,13 +2,16 @@ import ./backward { uninterrupted_image }
 import ./messages { Cause }
 import ./network { Percent }
 import ./spacing { fewest_steps }
-import ./timing { consume_ms }
 
 // Runs a setup, and checks what has to be true of every run. It adds each respacing to `changes`.
 fn watched_run(setup: Setup, edit changes: List<(NodeId, Cause)>) -> Outcome {
-  var consumed = List<Size>()
-  outcome = run(setup, (_, event) => {
-    if event is :consumed(step) { consumed.push(step) }
+  var consumed = List<Size>(), consumed_by = List<Ms>()
+  outcome = run(setup, (now, event) => {
+    if event is :consumed(step) {
+      consumed.push(step)
+      consumed_by.push(now + 1)
+    }
+
     if event is :respaced(change) { changes.push((change.node, change.cause)) }
   })
 
@@ -17,6 +20,8 @@ fn watched_run(setup: Setup, edit changes: List<(NodeId, Cause)>) -> Outcome {
   expect 1 <= outcome.most_slots_used <= setup.slots
   expect outcome.repeated_steps >= 0
   expect outcome.total_ms == outcome.forward_ms + outcome.waiting_ms + setup.steps * consume_ms
+  expect outcome.forward_ms == consumed_by[0] - consume_ms
+  expect outcome.total_ms == consumed_by.last()
   outcome
 }
 
@@ -52,6 +57,18 @@ test "an imager on its own repeats the fewest steps that its slots allow" {
   slots = each(1, 2, 5, 40)
   outcome = checked_run(Setup { steps: 40, nodes: 1, slots })
   expect outcome.repeated_steps == fewest_steps(40, slots)[40] - 40
+}
+
+// With no faults, a stretch is only given up while it's waiting for its source, and then it starts
+// over. So the last start of each one says how many steps it took.
+test "the repeated steps are the lengths of all the nodes' stretches, less the first pass" {
+  setup = Setup { steps: 60, nodes: each(1, 2, 5), slots: each(1, 4), latency: each(1, 50) }
+  var lengths = Map<(NodeId, Size), Int>()
+  outcome = run(setup, (_, event) => {
+    if event is :rebuilding(node, target, source) { lengths[(node, target)] = target - source.step }
+  })
+
+  expect outcome.repeated_steps == lengths.values().sum() - 60
 }
 
 test "a run that's small enough to time by hand" {

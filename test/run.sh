@@ -28,6 +28,10 @@ expect_checksum $usual --crash 1@7000 --crash 2@7000 --crash 3@7000 --crash 4@70
 expect_checksum $usual --nodes 100 --slots 1 --loss 10
 expect_checksum $usual --latency 50 --loss 30
 
+# On a slow network, the imager computes some of these itself.
+expect_checksum $usual --latency 50
+grep -q '^repeated steps  2855$' out
+
 run --steps 10000 --nodes 1 --slots 200
 expect_checksum "$(checksum)" --steps 10000 --nodes 9 --loss 5 --crash 3@150000 --stall 5@200000
 
