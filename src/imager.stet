@@ -44,6 +44,15 @@ pub fn Imager.new(steps: Size, slots: Size, helpers: [NodeId], timing: Timing) -
 }
 
 pub fn Imager.receive(edit self, take envelope: Envelope, now: Ms, edit out: Outbox) {
+  // A helper's record is cleared when it delivers a snapshot, and by nothing else.
+  claim every helper: NodeId {
+    if envelope.message is :snapshot(_) and envelope.from == helper {
+      @roster.strikes(helper) == 0
+    } else {
+      @roster.strikes(helper) >= (old @roster).strikes(helper)
+    }
+  }
+
   if envelope.message is :status(status) {
     @hear(envelope.from, status, now, edit out)
     return

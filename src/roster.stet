@@ -21,6 +21,9 @@ fn Roster.member(self, helper: NodeId) -> edit Member {
   @members.get(helper) else panic("node {helper} isn't a helper")
 }
 
+// How often it has been benched since it last delivered a snapshot to the imager.
+pub spec fn Roster.strikes(self, helper: NodeId) -> Int { @members.get(helper)?.strikes else 0 }
+
 pub fn Roster.is_active(self, helper: NodeId) -> Bool { @member(helper).benched_until is none }
 
 pub fn Roster.active(self) -> List<NodeId> { @members.keys().filter(helper => @is_active(helper)) }

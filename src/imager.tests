@@ -1,0 +1,81 @@
+import ./messages { Message }
+
+// An imager whose helpers are played by the test. Its heartbeat is 24 ms, its patience 144 ms, and
+// a first bench is 576 ms.
+data Desk { imager: Imager, now: Ms = 0, out: Outbox = Outbox {} }
+
+fn Desk.new(helpers: [NodeId]) -> Desk {
+  Desk { imager: Imager(steps: 20, slots: 2, helpers, Timing { latency: 1 }) }
+}
+
+fn Desk.deliver(edit self, from: NodeId, take message: Message) {
+  @imager.receive(Envelope { from, to: imager_id, message }, @now, edit @out)
+}
+
+fn Desk.hear(edit self, from: NodeId, held: List<Size> = [], stalled_on: List<NodeId> = []) {
+  @deliver(from, :status(Status { sent_at: @now, held, stalled_on }))
+}
+
+// Time passes, in which only these helpers are heard from. They finish nothing.
+fn Desk.wait(edit self, ms: Ms, heard: [NodeId] = []) {
+  for _ in 0..ms {
+    for helper in heard { @hear(helper) }
+    @imager.tick(@now, edit @out)
+    @now += 1
+  }
+}
+
+fn Desk.respacings(self) -> List<(NodeId, Cause)> {
+  @out.events.filter_map(event => {
+    if event is :respaced(change) { (change.node, change.cause) } else { none }
+  })
+}
+
+// Has helper 2 complain of helper 1, and returns how long that one is then benched for.
+fn Desk.next_bench(edit self) -> Ms {
+  @hear(2, stalled_on: [1])
+  start = @now
+  loop {
+    @hear(1)
+    if @imager.roster.is_active(1) { return @now - start }
+    @wait(1, heard: [2])
+  }
+}
+
+test "a helper's bench doubles each time, until it delivers a snapshot" {
+  var desk = Desk([1, 2])
+  expect desk.next_bench() == 576 and desk.next_bench() == 1152
+  desk.deliver(1, :snapshot(Snapshot.at_rest(:uniform)))
+  expect desk.next_bench() == 576 and desk.next_bench() == 1152
+}
+
+test "asking for a snapshot doesn't shorten a bench, and nor does another helper's delivery" {
+  var desk = Desk([1, 2])
+  expect desk.next_bench() == 576
+  desk.deliver(1, :fetch(5))
+  desk.deliver(2, :snapshot(Snapshot.at_rest(:uniform)))
+  expect desk.next_bench() == 1152
+}
+
+test "a benched helper can't get another benched, and isn't benched twice for one stall" {
+  var desk = Desk([1, 2, 3])
+  desk.hear(2, stalled_on: [1, 1])
+  desk.hear(3, stalled_on: [1])
+  desk.hear(1, stalled_on: [2, imager_id])
+  expect desk.respacings() == [(1, :stalled)]
+}
+
+test "a status that was overtaken gets nobody benched" {
+  var desk = Desk([1, 2])
+  desk.wait(5, heard: [1, 2])
+  desk.deliver(2, :status(Status { sent_at: 3, held: [], stalled_on: [1] }))
+  expect desk.respacings() == []
+}
+
+test "every helper that has gone silent is benched as soon as the imager's patience runs out" {
+  var desk = Desk([1, 2, 3])
+  desk.wait(145, heard: [2])
+  expect desk.respacings() == []
+  desk.wait(1, heard: [2])
+  expect desk.respacings() == [(1, :silent), (3, :silent)]
+}
