@@ -18,12 +18,18 @@ data Mark { step: Size, holder: NodeId, room: Size, stage: Stage = :waiting }
 data Gap { index: Size, base: Size, length: Size, room: Size }
 
 pub type Plan {
-  slots_per_node: Size,
+  pub readonly slots_per_node: Size,
   lenders: List<NodeId>,
-  cursor: Size,            // The step that the backward pass needs next.
-  first_room: Size = 0,    // The room of the gap above step 0.
-  marks: List<Mark> = [],  // In ascending order of their steps.
+  cursor: Size,          // The step that the backward pass needs next.
+  first_room: Size = 0,  // The room of the gap above step 0.
+  marks: List<Mark> = [],
 }
+  claim @slots_per_node >= 1
+  claim every method { @slots_per_node == old @slots_per_node }
+  // No node is given more marks than it has slots.
+  claim every node: NodeId { count_on(@marks, node) <= @slots_per_node }
+
+spec fn count_on(marks: [Mark], node: NodeId) -> Int { marks.count(mark => mark.holder == node) }
 
 // The imager keeps its own slots for the steps that it's about to consume, unless it's alone.
 fn lenders_among(helpers: [NodeId]) -> List<NodeId> {
@@ -132,16 +138,16 @@ fn Plan.steps_to_compute(self, node: NodeId) -> Int {
 // this was news.
 pub fn Plan.note_held(edit self, node: NodeId, held: [Size]) -> ignorable Bool {
   var is_news = false
-  for edit mark in @marks {
+  for index in 0..@marks.size {
+    mark = @marks[index]
     is_awaited = if mark.holder == node {
       mark.stage is :ordered
     } else {
       node == imager_id and mark.stage is not :waiting
     }
 
-    if is_awaited and held.has(mark.step) {
-      mark.holder = node
-      mark.stage = :built
+    if is_awaited and held.has(mark.step) and (mark.holder == node or @free_slots(node) > 0) {
+      @marks[index] = Mark { ..mark, holder: node, stage: :built }
       is_news = true
     }
   }
@@ -156,8 +162,13 @@ pub fn Plan.known(self) -> List<Location> {
 }
 
 pub fn Plan.wanted_on(self, node: NodeId) -> List<Size> {
+  // A node is never ordered to hold more than it has slots for.
+  claim result.size <= @slots_per_node
+
   var wanted = if node == imager_id { @steps_to_prefetch() } else { List<Size>() }
-  for mark in @marks {
+  for at, mark in @marks {
+    invariant wanted.size <= @slots_per_node - count_on(@marks, node) + count_on(@marks[..at], node)
+
     if mark.holder == node and mark.stage is not :waiting { wanted.push(mark.step) }
   }
 
@@ -167,6 +178,8 @@ pub fn Plan.wanted_on(self, node: NodeId) -> List<Size> {
 // The imager's free slots go to the very next steps, with none skipped. So it always has a slot for
 // the step that it's waiting for.
 fn Plan.steps_to_prefetch(self) -> List<Size> {
+  claim result.size <= @slots_per_node - count_on(@marks, imager_id)
+
   free = @free_slots(imager_id)
   var steps = List<Size>(), next = @cursor
   for mark in reverse @marks {
@@ -199,12 +212,15 @@ fn Mark.is_missing(self, node: NodeId, held: [Size]) -> Bool {
 // Work that's under way goes on if its base is still there. All that hasn't begun is planned
 // afresh.
 fn Plan.give_up(edit self, is_lost: fn(Mark) -> Bool) {
-  var is_base_lost = false
-  @marks.retain(mark => {
-    if mark.stage is :built { is_base_lost = is_lost(mark) }
-    not is_lost(mark) and not is_base_lost and mark.stage is not :waiting
-  })
+  var kept = List<Mark>(), is_base_lost = false
+  for at, mark in @marks {
+    invariant every node: NodeId { count_on(kept, node) <= count_on(@marks[..at], node) }
 
+    if mark.stage is :built { is_base_lost = is_lost(mark) }
+    if not is_lost(mark) and not is_base_lost and mark.stage is not :waiting { kept.push(mark) }
+  }
+
+  @marks = kept
   @respace()
 }
 

@@ -134,3 +134,11 @@ test "however helpers come and go, the plan fits the slots and reaches every ste
 
   rehearsal.run_to(0)
 }
+
+test "the imager isn't given more steps than it has slots, whatever it says that it holds" {
+  var rehearsal = Rehearsal(9, slots: 2, nodes: 4)
+  rehearsal.run_to(8)
+  rehearsal.plan.update(8)
+  rehearsal.plan.note_held(imager_id, List.filled_by(8, at => at + 1))
+  expect rehearsal.plan.wanted_on(imager_id).size == 2
+}
