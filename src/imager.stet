@@ -2,7 +2,7 @@
 import ./backward { BackwardPass }
 import ./holder { Holder }
 import ./messages { Cause, Envelope, Orders, Outbox, Respacing, Status, imager_id }
-import ./plan { Plan }
+import ./plan { Plan, are_helpers }
 import ./roster { Roster }
 import ./snapshot { Snapshot }
 import ./sources { NodeId }
@@ -21,6 +21,7 @@ pub type Imager {
   held: List<Size> = [],                 // What its own slots had when it last looked.
   has_news: Bool = true,                 // Whether the orders have to be worked out again.
 }
+  claim @plan.has_room() and @pass.next <= @plan.cursor
   claim @pass.next > 0 or @consuming_ms == 0
   claim every method { @pass.steps == old @pass.steps }
   claim every method { @holder.capacity == old @holder.capacity }
@@ -31,6 +32,7 @@ pub spec fn Imager.elapsed_ms(self) -> Int {
 }
 
 pub fn Imager.new(steps: Size, slots: Size, helpers: [NodeId], timing: Timing) -> Imager {
+  proved require steps >= 1, slots >= 1, are_helpers(helpers)
   claim result.pass.steps == steps and result.holder.capacity == slots
 
   Imager {
@@ -63,6 +65,8 @@ pub fn Imager.receive(edit self, take envelope: Envelope, now: Ms, edit out: Out
 }
 
 fn Imager.hear(edit self, helper: NodeId, status: Status, now: Ms, edit out: Outbox) {
+  claim @roster.forgives_nobody(old @roster)
+
   if not @roster.hear(helper, status.sent_at, now) { return }
   if @roster.readmit(helper, now) {
     @plan.set_helpers(@roster.active())
@@ -77,6 +81,8 @@ fn Imager.hear(edit self, helper: NodeId, status: Status, now: Ms, edit out: Out
 // The sender is blamed for a stall, unless that's the imager, which can't be done without. A
 // benched helper's word doesn't count, since it may be acting on old orders.
 fn Imager.note_stalls(edit self, receiver: NodeId, senders: [NodeId], now: Ms, edit out: Outbox) {
+  claim @roster.forgives_nobody(old @roster)
+
   if receiver != imager_id and not @roster.is_active(receiver) { return }
   for sender in senders {
     blamed = if sender == imager_id { receiver } else { sender }
@@ -85,6 +91,8 @@ fn Imager.note_stalls(edit self, receiver: NodeId, senders: [NodeId], now: Ms, e
 }
 
 fn Imager.bench(edit self, helper: NodeId, cause: Cause, now: Ms, edit out: Outbox) {
+  claim @roster.forgives_nobody(old @roster)
+
   @roster.bench(helper, now)
   @plan.set_helpers(@roster.active())
   @announce(helper, cause, edit out)
@@ -125,6 +133,8 @@ pub fn Imager.tick(edit self, now: Ms, edit out: Outbox) {
 
 // Orders are sent when they change, and again at each heartbeat in case they didn't arrive.
 fn Imager.give_orders(edit self, is_heartbeat: Bool, now: Ms, edit out: Outbox) {
+  proved require @pass.next > 0
+
   @plan.update(@pass.next)
   known = @plan.known()
   @holder.obey(Orders { sent_at: now, wanted: @plan.wanted_on(imager_id), known }, now, edit out)

@@ -1,8 +1,10 @@
 // The imager's plan of which node holds which step. It only learns what has happened from the
 // nodes' statuses, so it may be behind.
+part proofs/plan
+
 import ./messages { Location, imager_id }
 import ./sources { NodeId }
-import ./spacing
+import ./spacing { longest_gap }
 import ./timing { consume_ms, step_ms }
 
 // Reversing a gap takes longer than computing it once, because of transfers and repeats.
@@ -20,14 +22,73 @@ data Gap { index: Size, base: Size, length: Size, room: Size }
 pub type Plan {
   pub readonly slots_per_node: Size,
   lenders: List<NodeId>,
-  cursor: Size,          // The step that the backward pass needs next.
-  first_room: Size = 0,  // The room of the gap above step 0.
+  pub readonly cursor: Size,  // The step that the backward pass needs next.
+  first_room: Size = 0,       // The room of the gap above step 0.
   marks: List<Mark> = [],
 }
-  claim @slots_per_node >= 1
+  claim @slots_per_node >= 1 and @cursor >= 1
+  claim @lenders == [imager_id] or (not @lenders.is_empty() and are_helpers(@lenders))
+  claim every mark in @marks {
+    1 <= mark.step <= @cursor and (mark.holder == imager_id or @lenders.has(mark.holder))
+  }
+
+  claim ascends(@marks)
   claim every method { @slots_per_node == old @slots_per_node }
   // No node is given more marks than it has slots.
   claim every node: NodeId { count_on(@marks, node) <= @slots_per_node }
+
+pub spec fn are_helpers(nodes: [NodeId]) -> Bool {
+  nodes.all_distinct(node => node) and not nodes.has(imager_id)
+}
+
+spec fn ascends(marks: [Mark]) -> Bool {
+  every later in 0..marks.size {
+    every earlier in 0..later { marks[earlier].step < marks[later].step }
+  }
+}
+
+// Each gap can be reversed with the slots that the marks below it leave free.
+pub spec fn Plan.has_room(self) -> Bool {
+  every index in 0..=@marks.size { @has_room_at(index) }
+}
+
+spec fn Plan.has_room_at(self, index: Int) -> Bool {
+  needed = min(@room_at(index), @length_at(index))
+  @length_at(index) == 0 or (needed >= 1 and @lent_below(index) + needed <= @pool())
+}
+
+spec fn Plan.pool(self) -> Int { @lenders.size * @slots_per_node }
+
+spec fn Plan.base_at(self, index: Int) -> Int { @marks.get(index - 1)?.step else 0 }
+
+spec fn Plan.room_at(self, index: Int) -> Int { @marks.get(index - 1)?.room else @first_room }
+
+spec fn Plan.length_at(self, index: Int) -> Int {
+  end = if @marks.get(index) is some(mark) { mark.step } else { @cursor + 1 }
+  end - @base_at(index) - 1
+}
+
+spec fn Plan.lent_below(self, index: Int) -> Int { count_among(@marks[..index], @lenders) }
+
+spec fn count_among(marks: [Mark], nodes: [NodeId]) -> Int {
+  marks.count(mark => nodes.has(mark.holder))
+}
+
+spec fn Plan.is_gap(self, gap: Gap) -> Bool {
+  gap.index <= @marks.size
+    and gap.base == @base_at(gap.index)
+    and gap.length == @length_at(gap.index)
+    and gap.room == @room_at(gap.index)
+}
+
+// A slot is free, and no gap above this one is counting on it.
+spec fn Plan.can_split(self, gap: Gap) -> Bool {
+  is_spare = every index in gap.index + 1..=@marks.size {
+    @length_at(index) == 0 or @lent_below(index) + min(@room_at(index), @length_at(index)) < @pool()
+  }
+
+  @is_gap(gap) and gap.length >= 1 and count_among(@marks, @lenders) < @pool() and is_spare
+}
 
 spec fn count_on(marks: [Mark], node: NodeId) -> Int { marks.count(mark => mark.holder == node) }
 
@@ -38,6 +99,8 @@ fn lenders_among(helpers: [NodeId]) -> List<NodeId> {
 
 pub fn Plan.new(steps: Size, slots_per_node: Size, helpers: [NodeId]) -> Plan {
   require slots_per_node >= 1
+  proved require steps >= 1, slots_per_node >= 1, are_helpers(helpers)
+  claim result.has_room() and result.cursor == steps and result.slots_per_node == slots_per_node
 
   var plan = Plan { slots_per_node, lenders: lenders_among(helpers), cursor: steps }
   plan.respace()
@@ -49,9 +112,12 @@ pub fn Plan.total_slots(self) -> Size { @lenders.size * @slots_per_node }
 // How many slots to space the snapshots for. Up to half are left over for working ahead, which cuts
 // the waiting but repeats more steps, as long as the helpers can keep up with those.
 fn Plan.spacing_slots(self) -> Size {
+  claim 1 <= result <= @pool()
+
   total = @total_slots()
   if @is_alone() { return total }
   affordable = max(spacing.passes_needed(@cursor, total), @lenders.size * consume_ms / step_ms)
+  proof spacing.longest_gap_grows(total, spacing.passes_needed(@cursor, total), total, affordable)
   max(total.ceil_div(2), spacing.slots_needed(@cursor, affordable))
 }
 
@@ -65,6 +131,8 @@ fn Plan.free_slots(self, node: NodeId) -> Size {
 
 // The gap below the mark at this index, or above the last mark.
 fn Plan.gap(self, index: Size) -> Gap {
+  claim if index <= @marks.size { result.index == index and @is_gap(result) }
+
   (base, room) = if @marks.get(index - 1) is some(mark) {
     (mark.step, mark.room)
   } else {
@@ -77,9 +145,31 @@ fn Plan.gap(self, index: Size) -> Gap {
 
 // Frees the steps that have been consumed, plans what comes next, and orders what can be started.
 pub fn Plan.update(edit self, cursor: Size) {
+  proved require 1 <= cursor <= @cursor, @has_room()
+  claim @has_room() and @cursor == cursor and @lenders == old @lenders
+
+  @free_consumed(cursor)
+  while @gap_to_split() is some(gap) {
+    invariant @has_room() and @cursor == cursor and @lenders == old @lenders
+
+    @split(gap)
+  }
+
+  @order_ready_marks()
+}
+
+fn Plan.free_consumed(edit self, cursor: Size) {
+  proved require 1 <= cursor <= @cursor, @has_room()
+  claim @has_room() and @cursor == cursor and @lenders == old @lenders
+
   @cursor = cursor
   @marks.retain(mark => mark.step <= cursor)
-  while @gap_to_split() is some(gap) { @split(gap) }
+  proof kept_marks_are_a_prefix(old @marks, cursor)
+}
+
+fn Plan.order_ready_marks(edit self) {
+  proved require @has_room()
+  claim @has_room() and @cursor == old @cursor and @lenders == old @lenders
 
   var is_base_built = true
   for edit mark in @marks {
@@ -91,11 +181,27 @@ pub fn Plan.update(edit self, cursor: Size) {
 // The most urgent gap that can have another snapshot now. That snapshot keeps its slot while all
 // the gaps above it are reversed, so it mustn't take one that any of them is counting on.
 fn Plan.gap_to_split(self) -> Gap? {
+  proved require @has_room()
+  claim match result {
+    some(gap) => @can_split(gap)
+    none => @length_at(@marks.size) == 0
+  }
+
+  proof slots_add_up(@marks, @lenders, @slots_per_node)
   var lent_below = @marks.count(mark => @is_lent(mark))
+  prove lent_below == count_among(@marks, @lenders)
   if lent_below == @total_slots() { return none }
 
   var chosen: Gap? = none
-  for index in reverse 0..=@marks.size {
+  for index in reverse 0..@marks.size + 1 {
+    invariant lent_below == @lent_below(min(index, @marks.size))
+    invariant if chosen is some(best) { @can_split(best) }
+    invariant chosen is not none or index > @marks.size or @length_at(@marks.size) == 0
+    invariant every above in index..=@marks.size {
+      @length_at(above) == 0
+        or @lent_below(above) + min(@room_at(above), @length_at(above)) < @pool()
+    }
+
     if @marks.get(index) is some(mark) and @is_lent(mark) { lent_below -= 1 }
     gap = @gap(index)
     if gap.length == 0 { continue }
@@ -112,14 +218,44 @@ fn Plan.slack_ms(self, gap: Gap) -> Int {
 }
 
 fn Plan.split(edit self, gap: Gap) {
+  proved require @has_room(), @can_split(gap)
+  claim @has_room() and @cursor == old @cursor and @lenders == old @lenders
+
   step = gap.base + spacing.first_stride(gap.length, gap.room)
   @marks.insert(gap.index, Mark { step, holder: @choose_holder(gap, step), room: gap.room - 1 })
+  prove every index in 0..=gap.index { @lent_below(index) == (old self).lent_below(index) } by {
+    prove @marks[..index] == (old @marks)[..index]
+  }
+
+  prove every index in gap.index + 1..=@marks.size {
+    @lent_below(index) == (old self).lent_below(index - 1) + 1
+  } by {
+    prove @marks[..index]
+      == (old @marks)[..gap.index] + [@marks[gap.index]] + (old @marks)[gap.index..index - 1]
+    prove (old @marks)[..index - 1]
+      == (old @marks)[..gap.index] + (old @marks)[gap.index..index - 1]
+  }
+
+  prove (old self).has_room_at(gap.index)
+  prove @has_room_at(gap.index) and @has_room_at(gap.index + 1)
+  prove every index in 0..gap.index { @has_room_at(index) } by {
+    prove (old self).has_room_at(index)
+  }
+
+  prove every index in gap.index + 2..=@marks.size { @has_room_at(index) } by {
+    prove (old self).has_room_at(index - 1)
+  }
 }
 
 // A short stretch stays with its base, where it needs no transfer. Others go to the idlest node.
 fn Plan.choose_holder(self, gap: Gap, step: Size) -> NodeId {
+  proved require count_among(@marks, @lenders) < @pool()
+  claim @lenders.has(result) and count_on(@marks, result) < @slots_per_node
+
+  proof slots_add_up(@marks, @lenders, @slots_per_node)
   base_holder = @marks.get(gap.index - 1)?.holder
   with_room = @lenders.filter(node => @free_slots(node) > 0)
+  prove not with_room.is_empty()  // So it never panics.
   if step - gap.base <= 2 and base_holder is some(node) and with_room.has(node) { return node }
   with_room.min_by(node => (@steps_to_compute(node), -@free_slots(node)))
     else panic("a gap's room is backed by free slots")
@@ -137,6 +273,9 @@ fn Plan.steps_to_compute(self, node: NodeId) -> Int {
 // Once the imager has a copy of a step, the helper's slot is free again. Returns true if any of
 // this was news.
 pub fn Plan.note_held(edit self, node: NodeId, held: [Size]) -> ignorable Bool {
+  proved require @has_room()
+  claim @has_room() and @cursor == old @cursor and @lenders == old @lenders
+
   var is_news = false
   for index in 0..@marks.size {
     mark = @marks[index]
@@ -193,15 +332,23 @@ fn Plan.steps_to_prefetch(self) -> List<Size> {
 
 // Gives up the snapshots of every helper but these, and respaces for the slots that they have.
 pub fn Plan.set_helpers(edit self, helpers: [NodeId]) {
-  @lenders = lenders_among(helpers)
+  proved require are_helpers(helpers)
+  claim @has_room() and @cursor == old @cursor
+
   @give_up(mark => mark.holder != imager_id and not helpers.has(mark.holder))
+  @lenders = lenders_among(helpers)
+  @respace()
 }
 
 // A helper may restart before anyone has missed it. Returns true, and respaces, if it no longer has
 // a snapshot that it had built.
 pub fn Plan.note_losses(edit self, node: NodeId, held: [Size]) -> Bool {
+  proved require @has_room()
+  claim @has_room() and @cursor == old @cursor and @lenders == old @lenders
+
   if not @marks.any(mark => mark.is_missing(node, held)) { return false }
   @give_up(mark => mark.is_missing(node, held))
+  @respace()
   true
 }
 
@@ -212,25 +359,34 @@ fn Mark.is_missing(self, node: NodeId, held: [Size]) -> Bool {
 // Work that's under way goes on if its base is still there. All that hasn't begun is planned
 // afresh.
 fn Plan.give_up(edit self, is_lost: fn(Mark) -> Bool) {
+  claim every mark in @marks { not is_lost(mark) }
+  claim @cursor == old @cursor and @lenders == old @lenders
+
   var kept = List<Mark>(), is_base_lost = false
   for at, mark in @marks {
     invariant every node: NodeId { count_on(kept, node) <= count_on(@marks[..at], node) }
+    invariant ascends(kept) and every each in kept { @marks[..at].has(each) and not is_lost(each) }
 
     if mark.stage is :built { is_base_lost = is_lost(mark) }
     if not is_lost(mark) and not is_base_lost and mark.stage is not :waiting { kept.push(mark) }
   }
 
   @marks = kept
-  @respace()
 }
 
 // Shares the slots out among the gaps, so that each needs at most one pass more than a fresh start
 // would. If the survivors are bunched below a long gap, the cheapest of them have to make way.
 fn Plan.respace(edit self) {
+  claim @has_room() and @cursor == old @cursor and @lenders == old @lenders
+
   @first_room = @spacing_slots()
   passes = spacing.passes_needed(@cursor, @first_room)
   while @share_out_slots(passes) is some(crowded) {
+    invariant @cursor == old @cursor and @lenders == old @lenders
+    invariant 1 <= @first_room <= @pool() and longest_gap(@first_room, passes) >= @cursor
+
     below = List.filled_by(crowded.index, index => index).filter(index => @is_lent(@marks[index]))
+    prove not below.is_empty()  // So it never panics.
     cheapest = below.min_by(index => @gap(index).length)
       else panic("a gap with nothing below it has room enough")
     _ = @marks.remove(cheapest)
@@ -239,8 +395,19 @@ fn Plan.respace(edit self) {
 
 // Sets each mark's room. It stops at the first gap that can't have enough, and returns that.
 fn Plan.share_out_slots(edit self, passes: Int) -> Gap? {
+  proved require 1 <= @first_room <= @pool(), longest_gap(@first_room, passes) >= @cursor
+  claim @cursor == old @cursor and @lenders == old @lenders and @first_room == old @first_room
+  claim match result {
+    some(crowded) => crowded.index <= @marks.size and @lent_below(crowded.index) >= 1
+    none => @has_room()
+  }
+
   var lent_below = 0
   for index in 0..@marks.size {
+    invariant lent_below == @lent_below(index)
+    invariant every below in 0..=index { @has_room_at(below) }
+
+    proof spacing.longest_gap_grows(@first_room, passes, @pool(), passes + 1)
     if @is_lent(@marks[index]) { lent_below += 1 }
     above = @gap(index + 1)
     available = @total_slots() - lent_below

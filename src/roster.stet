@@ -1,6 +1,7 @@
 // Which helpers the imager relies on. It can't tell a crash from a bad link, so it benches a helper
 // that lets it down, and tries it again later. Each time, the bench lasts twice as long, so that an
 // unreliable helper can't keep the imager from finishing.
+import ./messages { imager_id }
 import ./sources { NodeId }
 import ./timing { Ms, Timing }
 
@@ -12,8 +13,11 @@ data Member {
 }
 
 pub type Roster { timing: Timing, members: Map<NodeId, Member> }
+  claim not @members.has(imager_id)
 
 pub fn Roster.new(helpers: [NodeId], timing: Timing) -> Roster {
+  proved require not helpers.has(imager_id)
+
   Roster { timing, members: Map.of(helpers, helper => (helper, Member {})) }
 }
 
@@ -23,6 +27,10 @@ fn Roster.member(self, helper: NodeId) -> edit Member {
 
 // How often it has been benched since it last delivered a snapshot to the imager.
 pub spec fn Roster.strikes(self, helper: NodeId) -> Int { @members.get(helper)?.strikes else 0 }
+
+pub spec fn Roster.forgives_nobody(self, before: Roster) -> Bool {
+  every helper: NodeId { @strikes(helper) >= before.strikes(helper) }
+}
 
 pub fn Roster.is_active(self, helper: NodeId) -> Bool { @member(helper).benched_until is none }
 

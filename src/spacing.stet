@@ -32,6 +32,7 @@ fn reach(slots: Int, passes: Int) -> Int {
 
 pub fn passes_needed(length: Int, slots: Int) -> Int {
   require slots >= 1
+  proved require slots >= 1
   claim terminates
   claim result >= 0 and longest_gap(slots, result) >= length
   claim every fewer in 0..result { longest_gap(slots, fewer) < length }
@@ -47,7 +48,7 @@ pub fn passes_needed(length: Int, slots: Int) -> Int {
 }
 
 pub fn slots_needed(length: Int, passes: Int) -> Int {
-  require passes >= 1
+  proved require passes >= 1
   claim result >= 0 and longest_gap(result, passes) >= length
   claim every fewer in 0..result { longest_gap(fewer, passes) < length }
 
@@ -62,6 +63,7 @@ pub fn slots_needed(length: Int, passes: Int) -> Int {
 // slot fewer, and those below it with all of the slots again.
 pub fn first_stride(length: Int, slots: Int) -> Int {
   require length >= 1, slots >= 1
+  proved require length >= 1, slots >= 1
   claim 1 <= result <= length
 
   // The last slot goes to the last step, since nothing above it could be reached.
