@@ -36,6 +36,8 @@ pub type Plan {
   claim every method { @slots_per_node == old @slots_per_node }
   // No node is given more marks than it has slots.
   claim every node: NodeId { count_on(@marks, node) <= @slots_per_node }
+  // The imager always has a slot for the step that it needs next.
+  claim count_early(@marks, @cursor) < @slots_per_node
 
 pub spec fn are_helpers(nodes: [NodeId]) -> Bool {
   nodes.all_distinct(node => node) and not nodes.has(imager_id)
@@ -88,6 +90,19 @@ spec fn Plan.can_split(self, gap: Gap) -> Bool {
   }
 
   @is_gap(gap) and gap.length >= 1 and count_among(@marks, @lenders) < @pool() and is_spare
+}
+
+// There's a step on order, or the next one to consume is built and only has to reach the imager.
+pub spec fn Plan.is_under_way(self) -> Bool {
+  @marks.any(mark => mark.stage is :ordered) or @is_next_built()
+}
+
+spec fn Plan.is_next_built(self) -> Bool {
+  @marks.last() is some(mark) and mark.step == @cursor and mark.stage is :built
+}
+
+spec fn count_early(marks: [Mark], cursor: Int) -> Int {
+  marks.count(mark => mark.holder == imager_id and mark.step < cursor)
 }
 
 spec fn count_on(marks: [Mark], node: NodeId) -> Int { marks.count(mark => mark.holder == node) }
@@ -148,6 +163,9 @@ pub fn Plan.update(edit self, cursor: Size) {
   proved require 1 <= cursor <= @cursor, @has_room()
   claim @has_room() and @cursor == cursor and @lenders == old @lenders
 
+  // The plan never gets stuck, with nothing for any node to do.
+  claim @is_under_way()
+
   @free_consumed(cursor)
   while @gap_to_split() is some(gap) {
     invariant @has_room() and @cursor == cursor and @lenders == old @lenders
@@ -170,9 +188,13 @@ fn Plan.free_consumed(edit self, cursor: Size) {
 fn Plan.order_ready_marks(edit self) {
   proved require @has_room()
   claim @has_room() and @cursor == old @cursor and @lenders == old @lenders
+  claim if (old self).length_at(old @marks.size) == 0 { @is_under_way() }
 
   var is_base_built = true
-  for edit mark in @marks {
+  for at, edit mark in @marks {
+    invariant is_base_built == (at == 0 or @marks[at - 1].stage is :built)
+    invariant is_base_built or any done in 0..at { @marks[done].stage is :ordered }
+
     if mark.stage is :waiting and is_base_built { mark.stage = :ordered }
     is_base_built = mark.stage is :built
   }
@@ -245,6 +267,10 @@ fn Plan.split(edit self, gap: Gap) {
   prove every index in gap.index + 2..=@marks.size { @has_room_at(index) } by {
     prove (old self).has_room_at(index - 1)
   }
+
+  prove @has_room_at(@marks.size)
+  prove if @lenders == [imager_id] { count_among(@marks, @lenders) == @marks.size }
+  prove if @length_at(@marks.size) == 0 { count_early(@marks, @cursor) < @marks.size }
 }
 
 // A short stretch stays with its base, where it needs no transfer. Others go to the idlest node.
@@ -285,13 +311,19 @@ pub fn Plan.note_held(edit self, node: NodeId, held: [Size]) -> ignorable Bool {
       node == imager_id and mark.stage is not :waiting
     }
 
-    if is_awaited and held.has(mark.step) and (mark.holder == node or @free_slots(node) > 0) {
+    if is_awaited and held.has(mark.step) and (mark.holder == node or @can_imager_keep(mark)) {
       @marks[index] = Mark { ..mark, holder: node, stage: :built }
       is_news = true
     }
   }
 
   is_news
+}
+
+// Its last slot is for the step that it needs next.
+fn Plan.can_imager_keep(self, mark: Mark) -> Bool {
+  early = @marks.count(other => other.holder == imager_id and other.step < @cursor)
+  @free_slots(imager_id) > 0 and (mark.step == @cursor or early + 1 < @slots_per_node)
 }
 
 pub fn Plan.known(self) -> List<Location> {
@@ -303,6 +335,13 @@ pub fn Plan.known(self) -> List<Location> {
 pub fn Plan.wanted_on(self, node: NodeId) -> List<Size> {
   // A node is never ordered to hold more than it has slots for.
   claim result.size <= @slots_per_node
+
+  // Nothing that's under way is left out.
+  claim every mark in @marks {
+    if mark.holder == node and mark.stage is not :waiting { result.has(mark.step) }
+  }
+
+  claim if node == imager_id and @is_next_built() { result.has(@cursor) }
 
   var wanted = if node == imager_id { @steps_to_prefetch() } else { List<Size>() }
   for at, mark in @marks {
@@ -318,10 +357,19 @@ pub fn Plan.wanted_on(self, node: NodeId) -> List<Size> {
 // the step that it's waiting for.
 fn Plan.steps_to_prefetch(self) -> List<Size> {
   claim result.size <= @slots_per_node - count_on(@marks, imager_id)
+  claim if @is_next_built() and @marks.last()?.holder != imager_id { result.has(@cursor) }
+
+  prove if @is_next_built() and @marks.last()?.holder != imager_id {
+    count_early(@marks, @cursor) == count_on(@marks, imager_id)
+  }
 
   free = @free_slots(imager_id)
   var steps = List<Size>(), next = @cursor
-  for mark in reverse @marks {
+  for at, mark in reverse @marks {
+    invariant next == @cursor - (@marks.size - at)
+    invariant at < @marks.size or steps.is_empty()
+    invariant if at < @marks.size and @marks.last()?.holder != imager_id { steps.has(@cursor) }
+
     if mark.step != next or mark.stage is not :built or steps.size == free { break }
     if mark.holder != imager_id { steps.push(mark.step) }
     next -= 1
@@ -365,6 +413,7 @@ fn Plan.give_up(edit self, is_lost: fn(Mark) -> Bool) {
   var kept = List<Mark>(), is_base_lost = false
   for at, mark in @marks {
     invariant every node: NodeId { count_on(kept, node) <= count_on(@marks[..at], node) }
+    invariant count_early(kept, @cursor) <= count_early(@marks[..at], @cursor)
     invariant ascends(kept) and every each in kept { @marks[..at].has(each) and not is_lost(each) }
 
     if mark.stage is :built { is_base_lost = is_lost(mark) }

@@ -141,4 +141,5 @@ test "the imager isn't given more steps than it has slots, whatever it says that
   rehearsal.plan.update(8)
   rehearsal.plan.note_held(imager_id, List.filled_by(8, at => at + 1))
   expect rehearsal.plan.wanted_on(imager_id).size == 2
+  expect rehearsal.plan.wanted_on(imager_id).has(8)
 }
