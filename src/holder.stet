@@ -19,6 +19,10 @@ fn Slot.step(self) -> Size? {
 
 fn Slot.is_finished(self) -> Bool { @step() == @target }
 
+spec fn Slot.holds(self, step: Int) -> Bool {
+  @target == step and @content is :filled(snapshot) and snapshot.step == step
+}
+
 fn Slot.needs_work(self) -> Bool { @step() is some(step) and step < @target }
 
 fn Slot.stalled_on(self, now: Ms, timing: Timing) -> NodeId? {
@@ -70,6 +74,10 @@ pub fn Holder.snapshot(self, step: Size) -> read Snapshot? {
 }
 
 pub fn Holder.status(self, now: Ms) -> Status {
+  claim every step: Size {
+    result.held.has(step) == @slots.any(slot => slot.holds(step))
+  }
+
   Status {
     sent_at: now,
     held: @slots.filter_map(slot => if slot.is_finished() { slot.target } else { none }),
@@ -221,6 +229,8 @@ fn Holder.accept(edit self, peer: NodeId, take snapshot: Snapshot, now: Ms) {
 
 // A request or its answer may have been lost. It keeps asking until the imager changes the plan.
 pub fn Holder.repeat_requests(edit self, now: Ms, edit out: Outbox) {
+  claim out.envelopes.all(sent => sent.message is :fetch(_) or (old out.envelopes).has(sent))
+
   for edit slot in @slots {
     if edit slot.content is :awaited(fetch) and now - fetch.asked_at >= @timing.heartbeat() {
       fetch.asked_at = now

@@ -22,6 +22,7 @@ pub type Imager {
   has_news: Bool = true,                 // Whether the orders have to be worked out again.
 }
   claim @plan.has_room() and @pass.next <= @plan.cursor
+  claim @plan.slots_per_node == @holder.capacity
   claim @pass.next > 0 or @consuming_ms == 0
   claim every method { @pass.steps == old @pass.steps }
   claim every method { @holder.capacity == old @holder.capacity }
@@ -29,6 +30,21 @@ pub type Imager {
 // Each millisecond goes to the forward pass, to waiting or to consuming.
 pub spec fn Imager.elapsed_ms(self) -> Int {
   @forward_ms + @waiting_ms + (@pass.steps - @pass.next) * consume_ms + @consuming_ms
+}
+
+// They tell of every snapshot that the plan has built, and fit in a node's slots.
+spec fn Imager.follows_plan(self, node: NodeId, orders: Orders) -> Bool {
+  @plan.is_listed_by(orders.known)
+    and orders.wanted == @plan.wanted_on(node)
+    and orders.wanted.size <= @holder.capacity
+}
+
+spec fn Imager.sends_plan(self, before: Outbox, after: Outbox) -> Bool {
+  every envelope in after.envelopes {
+    if envelope.message is :orders(orders) and not before.envelopes.has(envelope) {
+      @follows_plan(envelope.to, orders)
+    }
+  }
 }
 
 pub fn Imager.new(steps: Size, slots: Size, helpers: [NodeId], timing: Timing) -> Imager {
@@ -81,7 +97,7 @@ fn Imager.hear(edit self, helper: NodeId, status: Status, now: Ms, edit out: Out
 // The sender is blamed for a stall, unless that's the imager, which can't be done without. A
 // benched helper's word doesn't count, since it may be acting on old orders.
 fn Imager.note_stalls(edit self, receiver: NodeId, senders: [NodeId], now: Ms, edit out: Outbox) {
-  claim @roster.forgives_nobody(old @roster)
+  claim @roster.forgives_nobody(old @roster) and out.envelopes == old out.envelopes
 
   if receiver != imager_id and not @roster.is_active(receiver) { return }
   for sender in senders {
@@ -115,6 +131,10 @@ pub fn Imager.tick(edit self, now: Ms, edit out: Outbox) {
   claim out.steps_computed == old out.steps_computed + Snapshot.advance.calls.size
   claim if old @pass.next > 0 { @elapsed_ms() == (old self).elapsed_ms() + 1 }
 
+  // The orders that it sends, and those that it follows itself, are the plan's.
+  claim @sends_plan(old out, out)
+  claim every Holder.obey(_, orders, _, _) returned _ { @follows_plan(imager_id, orders) }
+
   if @pass.is_finished() { return }
   status = @holder.status(now)
   is_heartbeat = now % @timing.heartbeat() == 0
@@ -126,14 +146,18 @@ pub fn Imager.tick(edit self, now: Ms, edit out: Outbox) {
 
   while @roster.find_silent(now) is some(helper) { @bench(helper, :silent, now, edit out) }
   @note_stalls(imager_id, status.stalled_on, now, edit out)
+  prove out.envelopes == old out.envelopes
   if replace(edit @has_news, false) { @give_orders(is_heartbeat, now, edit out) }
   @holder.repeat_requests(now, edit out)
+  prove @sends_plan(old out, out)
   @work(edit out)
 }
 
 // Orders are sent when they change, and again at each heartbeat in case they didn't arrive.
 fn Imager.give_orders(edit self, is_heartbeat: Bool, now: Ms, edit out: Outbox) {
   proved require @pass.next > 0
+  claim @sends_plan(old out, out)
+  claim every Holder.obey(_, orders, _, _) returned _ { @follows_plan(imager_id, orders) }
 
   @plan.update(@pass.next)
   known = @plan.known()
@@ -150,6 +174,7 @@ fn Imager.give_orders(edit self, is_heartbeat: Bool, now: Ms, edit out: Outbox) 
 // It has one processor, so it only rebuilds steps itself while it has none to consume.
 fn Imager.work(edit self, edit out: Outbox) {
   require not @pass.is_finished()
+  claim identical(@plan, old @plan) and identical(out.envelopes, old out.envelopes)
 
   snapshot = @holder.snapshot(@pass.next) else {
     if @pass.next == @pass.steps { @forward_ms += 1 } else { @waiting_ms += 1 }

@@ -302,6 +302,14 @@ pub fn Plan.note_held(edit self, node: NodeId, held: [Size]) -> ignorable Bool {
   proved require @has_room()
   claim @has_room() and @cursor == old @cursor and @lenders == old @lenders
 
+  // A snapshot is known as soon as its holder reports it, and stays known.
+  claim every mark in old @marks {
+    if mark.stage is :built
+        or (mark.stage is :ordered and mark.holder == node and held.has(mark.step)) {
+      @marks.any(now => now.step == mark.step and now.stage is :built)
+    }
+  }
+
   var is_news = false
   for index in 0..@marks.size {
     mark = @marks[index]
@@ -326,7 +334,22 @@ fn Plan.can_imager_keep(self, mark: Mark) -> Bool {
   @free_slots(imager_id) > 0 and (mark.step == @cursor or early + 1 < @slots_per_node)
 }
 
+spec fn Plan.has(self, stage: Stage, step: Int, holder: NodeId) -> Bool {
+  @marks.any(mark => mark.stage == stage and mark.step == step and mark.holder == holder)
+}
+
+// The list has every snapshot that's built, on whichever node, and nothing else.
+pub spec fn Plan.is_listed_by(self, known: [Location]) -> Bool {
+  is_complete = every mark in @marks {
+    if mark.stage is :built { known.has(Location { step: mark.step, holder: mark.holder }) }
+  }
+
+  is_complete and known.all(place => @has(:built, place.step, place.holder))
+}
+
 pub fn Plan.known(self) -> List<Location> {
+  claim @is_listed_by(result)
+
   @marks
     .filter(mark => mark.stage is :built)
     .map(mark => Location { step: mark.step, holder: mark.holder })

@@ -1,6 +1,7 @@
 import ./backward { uninterrupted_image }
-import ./messages { Cause }
+import ./messages { Cause, Location }
 import ./network { Percent }
+import ./sources { Source }
 import ./spacing { fewest_steps }
 
 // Runs a setup, and checks what has to be true of every run. It adds each respacing to `changes`.
@@ -148,6 +149,57 @@ test "a helper whose fetch from the imager stalls is benched in its place" {
   late = Outage { node: 1, start: 0, length: 700 }
   setup = Setup { ..stalled_cluster(Outage { node: 0, start: 0 }), nodes: 2, crashes: [late] }
   expect respacings(setup)[..3] == [(1, :silent), (1, :returned), (1, :stalled)]
+}
+
+// What a run did, as seen from outside its nodes.
+data History { held: List<List<Location>> = [], stretches: List<Stretch> = [] }
+data Stretch { started_at: Ms, target: Size, source: Source }
+
+fn Simulation.finished_snapshots(self) -> List<Location> {
+  var places = List<Location>()
+  for step in @imager.holder.status(@now).held { places.push(Location { step, holder: imager_id }) }
+  for place in @helpers {
+    some(helper) = place else continue
+    for step in helper.status(@now).held { places.push(Location { step, holder: helper.id }) }
+  }
+
+  places
+}
+
+fn history(setup: Setup) -> History {
+  var simulation = Simulation(setup), seen = History {}
+  while not simulation.imager.pass.is_finished() {
+    started_at = simulation.now
+    for event in simulation.tick() {
+      if event is :rebuilding(_, target, source) {
+        seen.stretches.push(Stretch { started_at, target, source })
+      }
+    }
+
+    seen.held.push(simulation.finished_snapshots())
+  }
+
+  seen
+}
+
+// On a network that loses nothing, news gets round within a heartbeat, and so does a snapshot.
+test "no stretch passes over a snapshot that another node has had for a heartbeat" {
+  // Helpers that start late leave the imager with snapshots of its own.
+  start_at = each(0, 300, 700, 1000)
+  crashes = List.filled_by(3, at => Outage { node: at + 1, start: 0, length: start_at })
+  setup = Setup { ..small_cluster(), slots: each(2, 5), latency: each(1, 2), crashes }
+  heartbeat = setup.timing().heartbeat()
+  seen = history(setup)
+  for stretch in seen.stretches {
+    (from, to) = (stretch.started_at - heartbeat, stretch.started_at + heartbeat)
+    if from < 0 or to >= seen.held.size { continue }
+    for place in seen.held[from] {
+      if place.step <= stretch.target and seen.held[from..to].all(held => held.has(place)) {
+        expect stretch.source.estimate(stretch.target)
+          <= heartbeat + (stretch.target - place.step) * 10
+      }
+    }
+  }
 }
 
 test "a few lost messages are made up for without respacing" {

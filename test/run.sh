@@ -32,6 +32,10 @@ expect_checksum $usual --latency 50 --loss 30
 expect_checksum $usual --latency 50
 grep -q '^repeated steps  2855$' out
 
+# Helpers that start late build on the imager's snapshots. Without those, they'd repeat 3,046 steps.
+expect_checksum $usual --crash 1@0+9000 --crash 2@0+9000 --crash 3@0+9000 --crash 4@0+9000
+grep -q '^repeated steps  1542$' out
+
 run --steps 10000 --nodes 1 --slots 200
 expect_checksum "$(checksum)" --steps 10000 --nodes 9 --loss 5 --crash 3@150000 --stall 5@200000
 
