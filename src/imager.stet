@@ -22,6 +22,8 @@ pub type Imager {
   has_news: Bool = true,                 // Whether the orders have to be worked out again.
 }
   claim @plan.has_room() and @pass.next <= @plan.cursor
+  // The snapshots are always spaced for just the helpers that aren't benched.
+  claim every node: NodeId { @plan.relies_on(node) == @roster.has_active(node) }
   claim @plan.slots_per_node == @holder.capacity
   claim @pass.next > 0 or @consuming_ms == 0
   claim every method { @pass.steps == old @pass.steps }
@@ -98,6 +100,14 @@ fn Imager.hear(edit self, helper: NodeId, status: Status, now: Ms, edit out: Out
 // benched helper's word doesn't count, since it may be acting on old orders.
 fn Imager.note_stalls(edit self, receiver: NodeId, senders: [NodeId], now: Ms, edit out: Outbox) {
   claim @roster.forgives_nobody(old @roster) and out.envelopes == old out.envelopes
+  claim if (old @roster).is_fresh(now) { @roster.is_fresh(now) }
+
+  // Nothing more is planned on the sender of a stalled transfer.
+  claim if receiver == imager_id or (old @roster).has_active(receiver) {
+    every sender in senders {
+      not @plan.relies_on(if sender == imager_id { receiver } else { sender })
+    }
+  }
 
   if receiver != imager_id and not @roster.is_active(receiver) { return }
   for sender in senders {
@@ -108,6 +118,11 @@ fn Imager.note_stalls(edit self, receiver: NodeId, senders: [NodeId], now: Ms, e
 
 fn Imager.bench(edit self, helper: NodeId, cause: Cause, now: Ms, edit out: Outbox) {
   claim @roster.forgives_nobody(old @roster)
+  claim every node: NodeId {
+    @roster.has_active(node) == (node != helper and (old @roster).has_active(node))
+  }
+
+  claim if (old @roster).is_fresh(now) { @roster.is_fresh(now) }
 
   @roster.bench(helper, now)
   @plan.set_helpers(@roster.active())
@@ -130,6 +145,9 @@ fn Imager.announce(edit self, node: NodeId, cause: Cause, edit out: Outbox) {
 pub fn Imager.tick(edit self, now: Ms, edit out: Outbox) {
   claim out.steps_computed == old out.steps_computed + Snapshot.advance.calls.size
   claim if old @pass.next > 0 { @elapsed_ms() == (old self).elapsed_ms() + 1 }
+
+  // A helper that has been silent for too long is benched at once.
+  claim if old @pass.next > 0 { @roster.is_fresh(now) }
 
   // The orders that it sends, and those that it follows itself, are the plan's.
   claim @sends_plan(old out, out)

@@ -49,6 +49,11 @@ spec fn ascends(marks: [Mark]) -> Bool {
   }
 }
 
+// It's spaced for this helper's slots. Only such a helper has any marks.
+pub spec fn Plan.relies_on(self, helper: NodeId) -> Bool {
+  helper != imager_id and @lenders.has(helper)
+}
+
 // Each gap can be reversed with the slots that the marks below it leave free.
 pub spec fn Plan.has_room(self) -> Bool {
   every index in 0..=@marks.size { @has_room_at(index) }
@@ -116,6 +121,7 @@ pub fn Plan.new(steps: Size, slots_per_node: Size, helpers: [NodeId]) -> Plan {
   require slots_per_node >= 1
   proved require steps >= 1, slots_per_node >= 1, are_helpers(helpers)
   claim result.has_room() and result.cursor == steps and result.slots_per_node == slots_per_node
+  claim every node: NodeId { result.relies_on(node) == helpers.has(node) }
 
   var plan = Plan { slots_per_node, lenders: lenders_among(helpers), cursor: steps }
   plan.respace()
@@ -405,6 +411,7 @@ fn Plan.steps_to_prefetch(self) -> List<Size> {
 pub fn Plan.set_helpers(edit self, helpers: [NodeId]) {
   proved require are_helpers(helpers)
   claim @has_room() and @cursor == old @cursor
+  claim every node: NodeId { @relies_on(node) == helpers.has(node) }
 
   @give_up(mark => mark.holder != imager_id and not helpers.has(mark.holder))
   @lenders = lenders_among(helpers)

@@ -32,9 +32,25 @@ pub spec fn Roster.forgives_nobody(self, before: Roster) -> Bool {
   every helper: NodeId { @strikes(helper) >= before.strikes(helper) }
 }
 
+pub spec fn Roster.has_active(self, node: NodeId) -> Bool {
+  @members.get(node) is some(member) and member.benched_until is none
+}
+
+// No active helper has been silent for more than six heartbeats.
+pub spec fn Roster.is_fresh(self, now: Ms) -> Bool {
+  every _, member in @members {
+    member.benched_until is not none or now - member.heard_at <= 6 * (4 * @timing.latency + 20)
+  }
+}
+
 pub fn Roster.is_active(self, helper: NodeId) -> Bool { @member(helper).benched_until is none }
 
-pub fn Roster.active(self) -> List<NodeId> { @members.keys().filter(helper => @is_active(helper)) }
+pub fn Roster.active(self) -> List<NodeId> {
+  claim every node: NodeId { result.has(node) == @has_active(node) }
+  claim result.all_distinct(node => node)
+
+  @members.keys().filter(helper => @is_active(helper))
+}
 
 // Returns false for a status that a later one has overtaken.
 pub fn Roster.hear(edit self, helper: NodeId, sent_at: Ms, now: Ms) -> Bool {
@@ -47,6 +63,8 @@ pub fn Roster.hear(edit self, helper: NodeId, sent_at: Ms, now: Ms) -> Bool {
 
 // An active helper that hasn't been heard from for too long.
 pub fn Roster.find_silent(self, now: Ms) -> NodeId? {
+  claim if result is none { @is_fresh(now) }
+
   for helper, member in @members {
     if member.benched_until is none and now - member.heard_at > @timing.patience() { return helper }
   }
