@@ -41,7 +41,8 @@ fn Options.setup(self) -> Setup {
   }
 }
 
-fn run(options: Options, print: fn([u8]) fails io.Error) {
+// It can't read the clock or anything else outside, so the report depends on the options alone.
+fn run(options: Options, print: fn([u8]) fails io.Error) uses nothing {
   setup = options.setup()
   outcome = simulation.run(setup, (now, event) => {
     if options.trace or event is :respaced(_) { print(report.event_line(now, event)) }
