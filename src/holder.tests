@@ -141,3 +141,26 @@ test "it asks again at each heartbeat, and reports a stall when its patience run
   bench.deliver(2, :snapshot(snapshot_of(8)))
   expect bench.holder.status(bench.now).stalled_on == []
 }
+
+test "a snapshot from a peer that it didn't ask is dropped" {
+  var bench = Bench(1)
+  bench.order([6], known: [Location { step: 5, holder: 2 }])
+  bench.deliver(3, :snapshot(snapshot_of(5)))
+  expect bench.holder.snapshot(5) is none
+}
+
+test "with nothing new to say, it reports once a heartbeat" {
+  var bench = Bench(1)
+  bench.wait(60)
+  times = bench.out.envelopes.filter_map(sent => {
+    if sent.message is :status(status) { status.sent_at } else { none }
+  })
+
+  expect times == [0, 24, 48]
+}
+
+test "a peer that it hasn't tried is expected to take an average round trip within a rack" {
+  var bench = Bench { holder: Holder(1, 1, Timing { latency: 10 }) }
+  bench.order([9], known: [Location { step: 8, holder: 2 }])
+  expect bench.last_source()?.fetch_ms == 15 + 15 + 4
+}

@@ -1,4 +1,4 @@
-import ./messages { Message }
+import ./messages { Location, Message }
 
 // An imager whose helpers are played by the test. Its heartbeat is 24 ms, its patience 144 ms, and
 // a first bench is 576 ms.
@@ -29,6 +29,12 @@ fn Desk.respacings(self) -> List<(NodeId, Cause)> {
   @out.events.filter_map(event => {
     if event is :respaced(change) { (change.node, change.cause) } else { none }
   })
+}
+
+fn Desk.last_orders(self, helper: NodeId) -> Orders {
+  sent = @out.envelopes.last_where(sent => sent.to == helper) else panic("nothing was sent")
+  :orders(orders) = sent.message else panic("it wasn't sent orders")
+  orders
 }
 
 // Has helper 2 complain of helper 1, and returns how long that one is then benched for.
@@ -78,4 +84,20 @@ test "every helper that has gone silent is benched as soon as the imager's patie
   expect desk.respacings() == []
   desk.wait(1, heard: [2])
   expect desk.respacings() == [(1, :silent), (3, :silent)]
+}
+
+test "news of a snapshot, and of its loss, changes the orders without waiting for a heartbeat" {
+  var desk = Desk([1, 2])
+  desk.wait(1)
+  [first] = desk.last_orders(1).wanted else panic("helper 1 starts the forward pass")
+  expect desk.last_orders(2).wanted == []
+
+  desk.hear(1, held: [first])
+  desk.wait(1)
+  expect desk.last_orders(2).known == [Location { step: first, holder: 1 }]
+  expect desk.last_orders(2).wanted != []
+
+  desk.hear(2, stalled_on: [1])
+  desk.wait(1)
+  expect desk.last_orders(1).wanted == [] and desk.last_orders(2).known == []
 }

@@ -103,6 +103,27 @@ test "survivors that are bunched below a long gap make way" {
   expect plan.known().map(place => place.step) == [40]
 }
 
+test "the survivor that's quickest to rebuild is the first to make way" {
+  var plan = Plan(100, 3, [1, 2])
+  plan.marks = [50, 51, 95].map(step => Mark { step, holder: 1, room: 0, stage: :built })
+  plan.set_helpers([1])
+  expect plan.known().map(place => place.step) == [50, 95]
+}
+
+test "work that's under way goes on if its base survives, and the rest is planned afresh" {
+  var plan = Plan(50, 9, [1, 2])
+  plan.marks = [
+    Mark { step: 10, holder: 1, room: 9, stage: :built },
+    Mark { step: 20, holder: 1, room: 9, stage: :ordered },
+    Mark { step: 25, holder: 1, room: 9, stage: :waiting },
+    Mark { step: 30, holder: 2, room: 9, stage: :built },
+    Mark { step: 40, holder: 1, room: 9, stage: :ordered },
+    Mark { step: 45, holder: 1, room: 9, stage: :built },
+  ]
+  plan.set_helpers([1])
+  expect plan.marks.map(mark => mark.step) == [10, 20, 45]
+}
+
 test "a helper that no longer has what it built has lost it" {
   var plan = Plan(9, 3, [1])
   plan.update(9)

@@ -1,5 +1,5 @@
 import ./backward { uninterrupted_image }
-import ./messages { Cause, Location }
+import ./messages { Cause, Location, Respacing }
 import ./network { Percent }
 import ./sources { Source }
 import ./spacing { fewest_steps }
@@ -23,6 +23,11 @@ fn watched_run(setup: Setup, edit changes: List<(NodeId, Cause)>) -> Outcome {
   expect outcome.total_ms == outcome.forward_ms + outcome.waiting_ms + setup.steps * consume_ms
   expect outcome.forward_ms == consumed_by[0] - consume_ms
   expect outcome.total_ms == consumed_by.last()
+
+  // A step takes 10 ms on any node, and the imager computes none while it's consuming.
+  expect outcome.forward_ms >= setup.steps * 10
+  expect (setup.steps + outcome.repeated_steps) * 10
+    <= setup.nodes * outcome.total_ms - setup.steps * consume_ms
   outcome
 }
 
@@ -116,6 +121,23 @@ test "the fullest node can be a helper or the imager" {
   while simulation.imager.holder.slots_in_use() == 0 { _ = simulation.tick() }
   expect simulation.most_slots_used == 9
   expect checked_run(Setup { steps: 7, nodes: 1, slots: 9 }).most_slots_used == 7
+}
+
+test "a respacing says how far the run has got, and what it has left to work with" {
+  setup = Setup { ..small_cluster(), crashes: [Outage { node: 2, start: 1000 }] }
+  var simulation = Simulation(setup), to_go = 60, changes = List<Respacing>()
+  while changes.is_empty() {
+    for event in simulation.tick() {
+      if event is :consumed(_) { to_go -= 1 }
+      if event is :respaced(change) { changes.push(change) }
+    }
+  }
+
+  // The new orders take up to 2 ms to arrive, and free any snapshot that has to make way.
+  for _ in 0..2 { _ = simulation.tick() }
+  kept = Set.of(simulation.finished_snapshots().map(place => place.step)).size
+  expect 0 < to_go < 60 and kept > 0
+  expect changes == [Respacing { node: 2, cause: :silent, next_step: to_go, kept, slots: 6 }]
 }
 
 test "a restart that's too quick to be missed is noticed by what it lost" {
