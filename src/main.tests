@@ -113,3 +113,25 @@ test "the longest outage that can be written is the same as one that never ends"
     expect longest.exit_code == 0 and longest == run_command(command)
   })
 }
+
+test "every option reaches the simulation" with scenarios {
+  setup = Setup {
+    steps: 40,
+    nodes: 4,
+    slots: 3,
+    latency: 2,
+    seed: 7,
+    crashes: [Outage { node: 1, start: 300, length: 50 }, Outage { node: 3, start: 900 }],
+    network: Faults { loss: 10, stalls: [Outage { node: 2, start: 400, length: 600 }] },
+  }
+
+  var expected = ""
+  outcome = simulation.run(setup, (now, event) => expected.add(report.event_line(now, event)))
+  expected.add(report.numbers(outcome.image) + report.summary(setup, outcome))
+  with_tool(() => {
+    sizes = "--steps 40 --nodes 4 --slots 3 --latency 2 --seed 7"
+    faults = "--crash 1@300+50 --crash 3@900 --loss 10 --stall 2@400+600"
+    expect run_command("{sizes} {faults} --trace --numbers")
+      == CommandResult { exit_code: 0, stdout: expected }
+  })
+}

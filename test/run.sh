@@ -23,7 +23,23 @@ expect_checksum $usual --nodes 1 --slots 600
 grep -q '^repeated steps  0$' out
 
 expect_checksum $usual
+
+# The example in README.md. A change to the plan may move these figures, and then both have to change.
 expect_checksum $usual --crash 2@8000 --stall 3@12000+500
+grep -v '^[|+]' out > figures
+diff - figures <<END
+8125 ms: node 2 went silent with 508 steps to go; kept 19 snapshots, and respaced for 18 slots
+12181 ms: node 3 had a transfer stall with 307 steps to go; kept 9 snapshots, and respaced for 12 slots
+12760 ms: node 3 is back with 288 steps to go; kept 11 snapshots, and respaced for 18 slots
+checksum        $usual
+steps           600
+repeated steps  1592
+forward pass    6277 ms
+waiting         243 ms
+total time      18520 ms
+slots used      6 of 6 on the fullest node
+END
+
 expect_checksum $usual --crash 1@7000 --crash 2@7000 --crash 3@7000 --crash 4@7000+5000
 expect_checksum $usual --nodes 100 --slots 1 --loss 10
 expect_checksum $usual --latency 50 --loss 30
@@ -42,3 +58,8 @@ expect_checksum "$(checksum)" --steps 10000 --nodes 9 --loss 5 --crash 3@150000 
 code=0
 "$PROGRAM" --steps 0 2> err || code=$?
 test "$code" = 2
+
+# A report that couldn't be written isn't a success.
+code=0
+"$PROGRAM" --steps 1 > /dev/full 2> err || code=$?
+test "$code" = 3
