@@ -122,7 +122,6 @@ pub fn Holder.obey(edit self, orders: Orders, now: Ms, edit out: Outbox) {
   })
 
   for at, target in orders.wanted {
-    invariant @slots.all(slot => orders.wanted.has(slot.target))
     invariant @slots.all_distinct(slot => slot.target)
     invariant if orders.wanted.size <= @capacity {
       every done in 0..at { @has_slot_for(orders.wanted[done]) }

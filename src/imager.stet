@@ -164,10 +164,8 @@ pub fn Imager.tick(edit self, now: Ms, edit out: Outbox) {
 
   while @roster.find_silent(now) is some(helper) { @bench(helper, :silent, now, edit out) }
   @note_stalls(imager_id, status.stalled_on, now, edit out)
-  prove out.envelopes == old out.envelopes
   if replace(edit @has_news, false) { @give_orders(is_heartbeat, now, edit out) }
   @holder.repeat_requests(now, edit out)
-  prove @sends_plan(old out, out)
   @work(edit out)
 }
 

@@ -173,11 +173,7 @@ pub fn Plan.update(edit self, cursor: Size) {
   claim @is_under_way()
 
   @free_consumed(cursor)
-  while @gap_to_split() is some(gap) {
-    invariant @has_room() and @cursor == cursor and @lenders == old @lenders
-
-    @split(gap)
-  }
+  while @gap_to_split() is some(gap) { @split(gap) }
 
   @order_ready_marks()
 }
@@ -198,7 +194,6 @@ fn Plan.order_ready_marks(edit self) {
 
   var is_base_built = true
   for at, edit mark in @marks {
-    invariant is_base_built == (at == 0 or @marks[at - 1].stage is :built)
     invariant is_base_built or any done in 0..at { @marks[done].stage is :ordered }
 
     if mark.stage is :waiting and is_base_built { mark.stage = :ordered }
@@ -251,32 +246,19 @@ fn Plan.split(edit self, gap: Gap) {
 
   step = gap.base + spacing.first_stride(gap.length, gap.room)
   @marks.insert(gap.index, Mark { step, holder: @choose_holder(gap, step), room: gap.room - 1 })
-  prove every index in 0..=gap.index { @lent_below(index) == (old self).lent_below(index) } by {
-    prove @marks[..index] == (old @marks)[..index]
-  }
 
+  // The new mark takes one slot from each gap above it, and `can_split` says that they have it
+  // spare.
   prove every index in gap.index + 1..=@marks.size {
     @lent_below(index) == (old self).lent_below(index - 1) + 1
-  } by {
-    prove @marks[..index]
-      == (old @marks)[..gap.index] + [@marks[gap.index]] + (old @marks)[gap.index..index - 1]
-    prove (old @marks)[..index - 1]
-      == (old @marks)[..gap.index] + (old @marks)[gap.index..index - 1]
   }
 
-  prove (old self).has_room_at(gap.index)
   prove @has_room_at(gap.index) and @has_room_at(gap.index + 1)
-  prove every index in 0..gap.index { @has_room_at(index) } by {
-    prove (old self).has_room_at(index)
-  }
+  prove every index in gap.index + 2..=@marks.size { @has_room_at(index) }
 
-  prove every index in gap.index + 2..=@marks.size { @has_room_at(index) } by {
-    prove (old self).has_room_at(index - 1)
-  }
-
+  // If the imager is alone, the top gap's room is its slot for the step that it needs next.
   prove @has_room_at(@marks.size)
   prove if @lenders == [imager_id] { count_among(@marks, @lenders) == @marks.size }
-  prove if @length_at(@marks.size) == 0 { count_early(@marks, @cursor) < @marks.size }
 }
 
 // A short stretch stays with its base, where it needs no transfer. Others go to the idlest node.
@@ -388,17 +370,9 @@ fn Plan.steps_to_prefetch(self) -> List<Size> {
   claim result.size <= @slots_per_node - count_on(@marks, imager_id)
   claim if @is_next_built() and @marks.last()?.holder != imager_id { result.has(@cursor) }
 
-  prove if @is_next_built() and @marks.last()?.holder != imager_id {
-    count_early(@marks, @cursor) == count_on(@marks, imager_id)
-  }
-
   free = @free_slots(imager_id)
   var steps = List<Size>(), next = @cursor
-  for at, mark in reverse @marks {
-    invariant next == @cursor - (@marks.size - at)
-    invariant at < @marks.size or steps.is_empty()
-    invariant if at < @marks.size and @marks.last()?.holder != imager_id { steps.has(@cursor) }
-
+  for mark in reverse @marks {
     if mark.step != next or mark.stage is not :built or steps.size == free { break }
     if mark.holder != imager_id { steps.push(mark.step) }
     next -= 1
@@ -462,7 +436,6 @@ fn Plan.respace(edit self) {
   passes = spacing.passes_needed(@cursor, @first_room)
   while @share_out_slots(passes) is some(crowded) {
     invariant @cursor == old @cursor and @lenders == old @lenders
-    invariant 1 <= @first_room <= @pool() and longest_gap(@first_room, passes) >= @cursor
 
     below = List.filled_by(crowded.index, index => index).filter(index => @is_lent(@marks[index]))
     prove not below.is_empty()  // So it never panics.

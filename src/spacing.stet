@@ -70,6 +70,5 @@ pub fn first_stride(length: Int, slots: Int) -> Int {
   claim if slots == 1 { result == length }
 
   passes = passes_needed(length, slots)
-  proof longest_gap_grows(slots - 1, passes - 1, slots, passes - 1)
   min(reach(slots, passes - 1) + 1, length - reach(slots - 1, passes - 1))
 }

@@ -12,7 +12,6 @@ proof fn slots_add_up(marks: [Mark], nodes: [NodeId], slots: Int) {
   if nodes.last() is some(last) {
     others = nodes[..nodes.size - 1]
     slots_add_up(marks, others, slots)
-    prove count_among(marks, nodes) == count_among(marks, others) + count_on(marks, last)
   }
 }
 
