@@ -43,6 +43,11 @@ fn Options.setup(self) -> Setup {
 
 // It can't read the clock or anything else outside, so the report depends on the options alone.
 fn run(options: Options, print: fn([u8]) fails io.Error) uses nothing {
+  // What's proved of a run's slots and steps is about the numbers that the user gave.
+  claim before simulation.run(given, _) {
+    given.slots == options.slots and given.steps == options.steps
+  }
+
   setup = options.setup()
   outcome = simulation.run(setup, (now, event) => {
     if options.trace or event is :respaced(_) { print(report.event_line(now, event)) }

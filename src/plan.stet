@@ -64,8 +64,10 @@ spec fn Plan.has_room_at(self, index: Int) -> Bool {
   @length_at(index) == 0 or (needed >= 1 and @lent_below(index) + needed <= @pool())
 }
 
+// All of the lenders' slots.
 spec fn Plan.pool(self) -> Int { @lenders.size * @slots_per_node }
 
+// These describe the gap below the mark at an index, or above the last mark.
 spec fn Plan.base_at(self, index: Int) -> Int { @marks.get(index - 1)?.step else 0 }
 
 spec fn Plan.room_at(self, index: Int) -> Int { @marks.get(index - 1)?.room else @first_room }
@@ -106,6 +108,7 @@ spec fn Plan.is_next_built(self) -> Bool {
   @marks.last() is some(mark) and mark.step == @cursor and mark.stage is :built
 }
 
+// How many of the imager's slots hold steps that it doesn't need yet.
 spec fn count_early(marks: [Mark], cursor: Int) -> Int {
   marks.count(mark => mark.holder == imager_id and mark.step < cursor)
 }
