@@ -35,7 +35,8 @@
 - Respacing keeps the surviving snapshots, unless a long gap above them needs their slots.
 - The imager uses every helper that answers, even on a network so slow that it would finish sooner
   alone.
-- A fault that starts after the run has ended does nothing.
+- A fault that starts after the run has ended does nothing. Its start and its length can each be up
+  to 2^56 ms.
 - The counts only have to fit in 31 bits. A run too large for memory isn't refused beforehand.
 - The rock is fixed, at 80 by 40 cells. The picture leaves out the margins and amplifies the deeper
   rows, while `--numbers` and the checksum cover every cell as it is.

@@ -60,20 +60,37 @@ Node 0, the *imager*, runs the backward pass. The others are its *helpers*.
 
 ## How sure it is
 
-**Proved,** for every setup and fault:
-- The backward pass consumes each step exactly once, in descending order.
-- Every snapshot has the integers that the wave formula gives for its step. So a run that finishes
-  has exactly the image of an uninterrupted run.
-- A node never fills more slots than it was created with.
-- When a node starts a stretch, no snapshot in its slots or on its list of its peers' has a lower
-  estimated cost than the one that it picks. Keeping that list and the fetch estimates up to date
-  is only tested.
+**Proved,** for every setup and fault, with where each proof stops:
+- **The image.** The backward pass consumes each step exactly once, in descending order. Every
+  snapshot has the integers that the wave formula gives for its step, so a run that finishes has
+  exactly the image of an uninterrupted run.
+- **The slots.** No node ever fills more slots than `--slots` gives it, even after a restart. The
+  plan never orders more than that, and a node that follows such orders takes on every step in them.
+- **The cheapest source.** Whenever a node starts a stretch, or starts one over, neither the wave at
+  rest nor any snapshot in its slots or in its latest orders has a lower estimated cost. Orders list
+  every snapshot that the plan counts as built, including the imager's. That the nodes' reports
+  reach the plan promptly, and how the fetch estimates are averaged, are only tested.
+- **Respacing.** The plan only uses the helpers that aren't benched. A helper is benched once the
+  imager has noted nothing from it for six heartbeats, or is handed a stall that it's to blame for.
+  Delivering a snapshot clears its record of benches, and no other message does. Spotting a stall or
+  a quick restart, the length of a bench and which snapshots are kept are only tested.
+- **The plan can't get stuck.** After each update, a step is on order, or the next one to consume is
+  built and the imager is ordered to hold it. It always finds a free slot for a new snapshot, and
+  one to give up for a crowded gap, so it never reaches its two `panic`s. That the nodes then get
+  the work done, so that the run ends, is only tested.
+- **The counts.** The repeated steps are all the forward steps that any node computed, less the
+  number of steps. The total time is the forward pass, the waiting and 20 ms for each step. Where
+  the forward pass ends and the waiting begins is only tested.
 
-**Only tested:**
-- Runs finish, and respace when they should, under generated crashes, stalls and lost messages.
-- The plan never orders more than a node has slots for.
+The compiler also checks that the report can't depend on anything but the options.
+
+**Only tested,** besides the above:
+- Runs finish under generated crashes, stalls and lost messages.
 - A lone imager repeats the fewest steps possible, and helpers take away most of the waiting.
 - The formula behaves as a wave, and its image is brightest on the layers.
-- What's printed, including the counts and times, and that it's the same each time.
+- The network's delays and faults, and the time that a forward step takes.
+- That the options are read correctly and the results are printed as they are.
 
-**Checked as it runs:** that no integer overflows.
+**Checked as it runs,** where a failure stops the program: that no integer overflows and no index is
+out of range, that only the modeled wave is consumed, that a chosen snapshot is still in its slot,
+and that only helpers send statuses, and only to the imager.
