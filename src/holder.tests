@@ -112,6 +112,17 @@ test "its own slots, its peers' and the wave at rest all compete to start a stre
   expect bench.held() == [5, 2, 7, 9] and bench.out.steps_computed == 5 + 2 + 2 + 1
 }
 
+test "a snapshot that's no longer wanted can still start the stretch that takes its slot" {
+  var bench = Bench(1)
+  bench.order([8])
+  bench.wait(each(70, 80))  // It's on its way to step 8, or has finished.
+  reached = bench.out.steps_computed
+  bench.order([9], known: [Location { step: 5, holder: 2 }])
+  expect bench.last_source() == Source { step: reached, origin: :own_slot, fetch_ms: 0 }
+  bench.wait(20)
+  expect bench.held() == [9] and bench.out.steps_computed == 9 and bench.fetches_sent() == 0
+}
+
 test "a peer's estimate moves halfway to each fetch, counted from the first request" {
   var bench = Bench(1)
   known: List<Location> = [Location { step: 9, holder: 2 }]
