@@ -51,7 +51,7 @@ pub type Holder {
   // Whatever code takes on a new step has to start it from the cheapest snapshot.
   claim every method {
     every slot in @slots {
-      (old @slots).any(had => had.target == slot.target) or @is_cheapest(slot)
+      (old @slots).any(had => had.target == slot.target) or @is_cheapest(slot, old @slots)
     }
   }
 
@@ -102,7 +102,8 @@ pub fn Holder.obey(edit self, orders: Orders, now: Ms, edit out: Outbox) {
 
   // Each stretch that it starts or starts over is from the cheapest snapshot that really exists.
   claim every slot in @slots {
-    (old @slots).has(slot) or (@is_cheapest(slot) and slot.starts_from(old @slots, orders.known))
+    (old @slots).has(slot)
+      or (@is_cheapest(slot, old @slots) and slot.starts_from(old @slots, orders.known))
   }
 
   // It frees what isn't wanted, and leaves nothing out of orders that fit.
@@ -149,10 +150,11 @@ spec fn Holder.cost_of(self, slot: Slot) -> Int {
   }
 }
 
-// Nothing is cheaper: not the wave at rest, one of its own slots, or a peer's snapshot.
-spec fn Holder.is_cheapest(self, slot: Slot) -> Bool {
+// Nothing is cheaper: not the wave at rest, a peer's snapshot, or one in the slots that it had,
+// even if it has just been told to free that.
+spec fn Holder.is_cheapest(self, slot: Slot, had: [Slot]) -> Bool {
   cost = @cost_of(slot)
-  beats_own = every other in @slots {
+  beats_own = every other in had {
     if other.content is :filled(own) and own.step <= slot.target {
       cost <= @cost_from(own.step, @id, slot.target)
     }
@@ -177,7 +179,8 @@ spec fn Slot.starts_from(self, own: [Slot], known: [Location]) -> Bool {
 }
 
 fn Holder.start_stretch(self, target: Size, now: Ms, edit out: Outbox) -> Slot {
-  claim result.target == target and result.starts_from(@slots, @known) and @is_cheapest(result)
+  claim result.target == target and result.starts_from(@slots, @known)
+  claim @is_cheapest(result, @slots)
 
   source = @cheapest_source(target)
   out.events.push(:rebuilding(@id, target, source))
