@@ -67,9 +67,10 @@ Node 0, the *imager*, runs the backward pass. The others are its *helpers*.
 - **The slots.** No node ever fills more slots than `--slots` gives it, even after a restart. The
   plan never orders more than that, and a node that follows such orders takes on every step in them.
 - **The cheapest source.** Whenever a node starts a stretch, or starts one over, neither the wave at
-  rest nor any snapshot in its slots or in its latest orders has a lower estimated cost. Orders list
-  every snapshot that the plan counts as built, including the imager's. That the nodes' reports
-  reach the plan promptly, and how the fetch estimates are averaged, are only tested.
+  rest nor any snapshot in its slots or in its latest orders has a lower estimated cost. That
+  includes a snapshot that the same orders free. Orders list every snapshot that the plan counts as
+  built, including the imager's. That the nodes' reports reach the plan promptly, and how the fetch
+  estimates are averaged, are only tested.
 - **Respacing.** The plan only uses the helpers that aren't benched. A helper is benched once the
   imager has noted nothing from it for six heartbeats, or is handed a stall that it's to blame for.
   Delivering a snapshot clears its record of benches, and no other message does. Spotting a stall or

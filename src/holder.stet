@@ -7,6 +7,8 @@ import ./timing { Ms, Timing, near_transfer_ms, step_ms }
 
 data Fetch { from: Location, started_at: Ms, asked_at: Ms }
 
+data Stretch { target: Size, source: Source }
+
 type Content = awaited(Fetch) | filled(Snapshot)
 
 // A stretch is computed in place, in the slot that will keep its last step. So a node has no
@@ -51,7 +53,7 @@ pub type Holder {
   // Whatever code takes on a new step has to start it from the cheapest snapshot.
   claim every method {
     every slot in @slots {
-      (old @slots).any(had => had.target == slot.target) or @is_cheapest(slot, old @slots)
+      (old @slots).any(had => had.target == slot.target) or @starts_well(slot, old @slots)
     }
   }
 
@@ -101,10 +103,7 @@ pub fn Holder.obey(edit self, orders: Orders, now: Ms, edit out: Outbox) {
   claim if is_latest { @known == orders.known } else { identical(self, old self) }
 
   // Each stretch that it starts or starts over is from the cheapest snapshot that really exists.
-  claim every slot in @slots {
-    (old @slots).has(slot)
-      or (@is_cheapest(slot, old @slots) and slot.starts_from(old @slots, orders.known))
-  }
+  claim every slot in @slots { (old @slots).has(slot) or @starts_well(slot, old @slots) }
 
   // It frees what isn't wanted, and leaves nothing out of orders that fit.
   claim if is_latest { @slots.all(slot => orders.wanted.has(slot.target)) }
@@ -117,23 +116,72 @@ pub fn Holder.obey(edit self, orders: Orders, now: Ms, edit out: Outbox) {
   @known = orders.known
 
   // A fetch starts over if its snapshot is no longer where it was.
-  @slots.retain(slot => {
-    is_in_vain = slot.content is :awaited(fetch) and not orders.known.has(fetch.from)
-    orders.wanted.has(slot.target) and not is_in_vain
-  })
+  @slots.retain(slot => slot.content is not :awaited(fetch) or orders.known.has(fetch.from))
 
-  for at, target in orders.wanted {
+  // The sources are chosen before any snapshot is freed, since that one may be the cheapest.
+  stretches = @choose_stretches(orders.wanted)
+  prove every stretch in stretches { @is_well_chosen(stretch.source, stretch.target, old @slots) }
+
+  // A stretch whose source is no longer wanted takes over its slot.
+  for stretch in stretches {
     invariant @slots.all_distinct(slot => slot.target)
+    invariant every slot in @slots { (old @slots).has(slot) or @starts_well(slot, old @slots) }
+    invariant every target in orders.wanted {
+      @has_slot_for(target) or stretches.any(each => each.target == target)
+    }
+
+    if not @has_taken_on(stretch.target)
+        and @find_spare(stretch.source, orders.wanted) is some(at) {
+      out.events.push(:rebuilding(@id, stretch.target, stretch.source))
+      @slots[at].target = stretch.target
+    }
+  }
+
+  @slots.retain(slot => orders.wanted.has(slot.target))
+  for at, stretch in stretches {
+    invariant @slots.all_distinct(slot => slot.target)
+    invariant every slot in @slots { (old @slots).has(slot) or @starts_well(slot, old @slots) }
     invariant if orders.wanted.size <= @capacity {
-      every done in 0..at { @has_slot_for(orders.wanted[done]) }
+      every target in orders.wanted {
+        @has_slot_for(target)
+          or any later in at..stretches.size { stretches[later].target == target }
+      }
     }
 
     proof pigeonhole(@slots, slot => slot.target, orders.wanted)
-    if @slots.size < @capacity and not @slots.any(slot => slot.target == target) {
-      @slots.push(@start_stretch(target, now, edit out))
+    if @slots.size < @capacity and not @has_taken_on(stretch.target) {
+      @slots.push(@start_stretch(stretch, now, edit out))
     }
   }
 }
+
+// A stretch for each wanted step that has no slot yet.
+fn Holder.choose_stretches(self, wanted: [Size]) -> List<Stretch> {
+  claim every stretch in result {
+    wanted.has(stretch.target) and @is_well_chosen(stretch.source, stretch.target, @slots)
+  }
+
+  claim every target in wanted {
+    @has_slot_for(target) or result.any(stretch => stretch.target == target)
+  }
+
+  var stretches = List<Stretch>()
+  for target in wanted {
+    if not @has_taken_on(target) {
+      stretches.push(Stretch { target, source: @cheapest_source(target) })
+    }
+  }
+
+  stretches
+}
+
+// The slot that has this source, if it's no longer wanted for anything else.
+fn Holder.find_spare(self, source: Source, wanted: [Size]) -> Size? {
+  if source.origin is not :own_slot { return none }
+  @slots.find_where(slot => slot.step() == source.step and not wanted.has(slot.target))
+}
+
+fn Holder.has_taken_on(self, step: Size) -> Bool { @slots.any(slot => slot.target == step) }
 
 pub spec fn Holder.has_slot_for(self, step: Int) -> Bool { @slots.any(slot => slot.target == step) }
 
@@ -143,46 +191,54 @@ spec fn Holder.cost_from(self, step: Int, holder: NodeId, target: Int) -> Int {
   (if holder == @id { 0 } else { fetching }) + (target - step) * step_ms
 }
 
-spec fn Holder.cost_of(self, slot: Slot) -> Int {
-  match slot.content {
-    :filled(snapshot) => @cost_from(snapshot.step, @id, slot.target)
-    :awaited(fetch) => @cost_from(fetch.from.step, fetch.from.holder, slot.target)
-  }
-}
-
 // Nothing is cheaper: not the wave at rest, a peer's snapshot, or one in the slots that it had,
 // even if it has just been told to free that.
-spec fn Holder.is_cheapest(self, slot: Slot, had: [Slot]) -> Bool {
-  cost = @cost_of(slot)
+spec fn Holder.is_cheapest(self, step: Int, holder: NodeId, target: Int, had: [Slot]) -> Bool {
+  cost = @cost_from(step, holder, target)
   beats_own = every other in had {
-    if other.content is :filled(own) and own.step <= slot.target {
-      cost <= @cost_from(own.step, @id, slot.target)
+    if other.content is :filled(own) and own.step <= target {
+      cost <= @cost_from(own.step, @id, target)
     }
   }
 
   beats_peers = every place in @known {
-    if place.holder != @id and place.step <= slot.target {
-      cost <= @cost_from(place.step, place.holder, slot.target)
+    if place.holder != @id and place.step <= target {
+      cost <= @cost_from(place.step, place.holder, target)
     }
   }
 
-  cost <= @cost_from(0, @id, slot.target) and beats_own and beats_peers
+  cost <= @cost_from(0, @id, target) and beats_own and beats_peers
 }
 
-// It starts at or below its target, from something that the node really has or has heard of.
-spec fn Slot.starts_from(self, own: [Slot], known: [Location]) -> Bool {
-  match @content {
-    :filled(snapshot) => snapshot.step <= @target
-      and (snapshot.step == 0 or own.any(slot => slot.step() == snapshot.step))
-    :awaited(fetch) => fetch.from.step <= @target and known.has(fetch.from)
+// It's at or below the target, the node really had it or has heard of it, and nothing is cheaper.
+spec fn Holder.is_best(self, step: Int, holder: NodeId, target: Int, had: [Slot]) -> Bool {
+  exists = if holder == @id {
+    step == 0 or had.any(slot => slot.content is :filled(own) and own.step == step)
+  } else {
+    @known.any(place => place.step == step and place.holder == holder)
+  }
+
+  exists and step <= target and @is_cheapest(step, holder, target, had)
+}
+
+spec fn Holder.starts_well(self, slot: Slot, had: [Slot]) -> Bool {
+  match slot.content {
+    :filled(snapshot) => @is_best(snapshot.step, @id, slot.target, had)
+    :awaited(fetch) =>
+      fetch.from.holder != @id and @is_best(fetch.from.step, fetch.from.holder, slot.target, had)
   }
 }
 
-fn Holder.start_stretch(self, target: Size, now: Ms, edit out: Outbox) -> Slot {
-  claim result.target == target and result.starts_from(@slots, @known)
-  claim @is_cheapest(result, @slots)
+spec fn Holder.is_well_chosen(self, source: Source, target: Int, had: [Slot]) -> Bool {
+  match source.origin {
+    :at_rest => @is_best(0, @id, target, had)
+    :own_slot => @is_best(source.step, @id, target, had)
+    :peer(holder) => holder != @id and @is_best(source.step, holder, target, had)
+  }
+}
 
-  source = @cheapest_source(target)
+fn Holder.start_stretch(self, stretch: Stretch, now: Ms, edit out: Outbox) -> Slot {
+  Stretch { target, source } = stretch
   out.events.push(:rebuilding(@id, target, source))
   content: Content = match source.origin {
     :at_rest => :filled(Snapshot.at_rest(:uniform))
@@ -205,6 +261,8 @@ fn Holder.fetch_estimate(self, peer: NodeId) -> Ms {
 }
 
 fn Holder.cheapest_source(self, target: Size) -> Source {
+  claim @is_well_chosen(result, target, @slots)
+
   own = @slots.filter_map(slot => slot.step()
     .map(step => Source { step, origin: :own_slot, fetch_ms: 0 }))
   remote = @known.filter(place => place.holder != @id).map(place => {

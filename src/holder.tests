@@ -91,6 +91,7 @@ test "once a peer has been slow, it prefers an earlier snapshot on another" {
   expect bench.last_source() == Source { step: 9, origin: :peer(2), fetch_ms: 7 }
   bench.wait(41)
   bench.deliver(2, :snapshot(snapshot_of(9)))
+  bench.order([], known)
   bench.order([11], known)
   expect bench.last_source() == Source { step: 8, origin: :peer(3), fetch_ms: 7 }
 }
