@@ -145,6 +145,16 @@ test "a restart that's too quick to be missed is noticed by what it lost" {
   expect respacings(setup) == [(1, :restarted)]
 }
 
+// In these runs, a helper is told to free a step and then to build it again, and a status from
+// before it freed the step arrives after that.
+test "a helper that never crashed isn't said to have lost its snapshots" {
+  setup = each(
+    Setup { steps: 56, nodes: 11, slots: 1, latency: 5, seed: 810, network: Faults { loss: 40 } },
+    Setup { steps: 121, nodes: 7, slots: 2, latency: 5, seed: 5343, network: Faults { loss: 20 } },
+  )
+  expect respacings(setup).filter(((_, cause)) => cause == :restarted) == []
+}
+
 test "the imager finishes alone if every helper crashes at once" {
   start = each(0, 300, 1000)
   crashes = List.filled_by(3, at => Outage { node: at + 1, start })
