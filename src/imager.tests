@@ -101,3 +101,6 @@ test "news of a snapshot, and of its loss, changes the orders without waiting fo
   desk.wait(1)
   expect desk.last_orders(1).wanted == [] and desk.last_orders(2).known == []
 }
+
+// The snapshots that it tells the nodes to build on.
+pub fn listed_snapshots(imager: Imager) -> List<Location> { imager.plan.known() }

@@ -1,4 +1,5 @@
 import ./backward { uninterrupted_image }
+import ./imager { listed_snapshots }
 import ./messages { Cause, Location, Respacing }
 import ./network { Percent }
 import ./sources { Source }
@@ -270,4 +271,25 @@ test "whatever crashes, stalls or is lost, the image is that of an uninterrupted
     crashes: crashes.map(crash => crash.outage()),
     network: Faults { loss, stalls: stalls.map(stall => stall.outage()) },
   })
+}
+
+type Lateness = Int where 70 <= it <= 100
+
+// The network is far slower than the nodes think, so the plan changes again and again while news of
+// the last one is on its way. No option can ask for that, and such a run needn't end.
+test "however late its news, the imager only counts on snapshots that exist, if nobody crashes" (
+  steps: Few,
+  latency: Lateness,
+  seed: Int,
+) {
+  var simulation = Simulation(Setup { steps: 3 * steps, nodes: 9, slots: each(1, 2) })
+  simulation.network = Network(Timing { latency }, seed, Faults { loss: 10 })
+  while simulation.now < 10_000 and not simulation.imager.pass.is_finished() {
+    for event in simulation.tick() {
+      if event is :respaced(change) { expect change.cause != :restarted }
+    }
+
+    held = simulation.finished_snapshots()
+    expect listed_snapshots(simulation.imager).all(place => held.has(place))
+  }
 }
