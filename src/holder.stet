@@ -82,6 +82,7 @@ pub fn Holder.status(self, now: Ms) -> Status {
 
   Status {
     sent_at: now,
+    ordered_at: @ordered_at,
     held: @slots.filter_map(slot => if slot.is_finished() { slot.target } else { none }),
     stalled_on: @slots.filter_map(slot => slot.stalled_on(now, @timing)),
   }

@@ -8,6 +8,9 @@ import ./snapshot { Snapshot }
 import ./sources { NodeId }
 import ./timing { Ms, Timing, consume_ms }
 
+// The steps that a helper was last told to hold, each with the time since when it's been wanted.
+type Assignment = Map<Size, Ms>
+
 pub type Imager {
   pub readonly pass: BackwardPass,
   pub readonly holder: Holder,
@@ -17,9 +20,9 @@ pub type Imager {
   plan: Plan,
   roster: Roster,
   timing: Timing,
-  last_wanted: Map<NodeId, List<Size>>,  // What each helper was last told to hold.
-  held: List<Size> = [],                 // What its own slots had when it last looked.
-  has_news: Bool = true,                 // Whether the orders have to be worked out again.
+  assignments: Map<NodeId, Assignment>,
+  held: List<Size> = [],  // What its own slots had when it last looked.
+  has_news: Bool = true,  // Whether the orders have to be worked out again.
 }
   claim @plan.has_room() and @pass.next <= @plan.cursor
   // The snapshots are always spaced for just the helpers that aren't benched.
@@ -59,7 +62,7 @@ pub fn Imager.new(steps: Size, slots: Size, helpers: [NodeId], timing: Timing) -
     plan: Plan(steps, slots, helpers),
     roster: Roster(helpers, timing),
     timing,
-    last_wanted: Map.of(helpers, helper => (helper, List<Size>())),
+    assignments: Map.of(helpers, helper => (helper, Map<Size, Ms>())),
   }
 }
 
@@ -91,9 +94,17 @@ fn Imager.hear(edit self, helper: NodeId, status: Status, now: Ms, edit out: Out
     @announce(helper, :returned, edit out)
   }
 
-  if @plan.note_held(helper, status.held) { @has_news = true }
+  if @plan.note_held(helper, @lasting_steps(helper, status)) { @has_news = true }
   if @plan.note_losses(helper, status.held) { @announce(helper, :restarted, edit out) }
   @note_stalls(helper, status.stalled_on, now, edit out)
+}
+
+// The steps in a status that its helper is going to keep. If a step was freed and then ordered
+// again, a copy from before that doesn't count, since the orders that free it may still be on their
+// way.
+fn Imager.lasting_steps(self, helper: NodeId, status: Status) -> List<Size> {
+  assignment = @assignments.get(helper) else panic("node {helper} isn't a helper")
+  status.held.filter(step => assignment.get(step) is some(since) and since <= status.ordered_at)
 }
 
 // The sender is blamed for a stall, unless that's the imager, which can't be done without. A
@@ -178,10 +189,10 @@ fn Imager.give_orders(edit self, is_heartbeat: Bool, now: Ms, edit out: Outbox) 
   @plan.update(@pass.next)
   known = @plan.known()
   @holder.obey(Orders { sent_at: now, wanted: @plan.wanted_on(imager_id), known }, now, edit out)
-  for helper, edit last_wanted in @last_wanted {
+  for helper, edit assignment in @assignments {
     wanted = @plan.wanted_on(helper)
-    if is_heartbeat or wanted != last_wanted {
-      last_wanted = wanted
+    if is_heartbeat or wanted != assignment.keys() {
+      assignment = Map.of(wanted, step => (step, assignment.get(step) else now))
       out.send(imager_id, helper, :orders(Orders { sent_at: now, wanted, known }))
     }
   }

@@ -13,7 +13,7 @@ fn Desk.deliver(edit self, from: NodeId, take message: Message) {
 }
 
 fn Desk.hear(edit self, from: NodeId, held: List<Size> = [], stalled_on: List<NodeId> = []) {
-  @deliver(from, :status(Status { sent_at: @now, held, stalled_on }))
+  @deliver(from, :status(Status { sent_at: @now, ordered_at: @now, held, stalled_on }))
 }
 
 // Time passes, in which only these helpers are heard from. They finish nothing.
@@ -74,7 +74,7 @@ test "a benched helper can't get another benched, and isn't benched twice for on
 test "a status that was overtaken gets nobody benched" {
   var desk = Desk([1, 2])
   desk.wait(5, heard: [1, 2])
-  desk.deliver(2, :status(Status { sent_at: 3, held: [], stalled_on: [1] }))
+  desk.deliver(2, :status(Status { sent_at: 3, ordered_at: 0, held: [], stalled_on: [1] }))
   expect desk.respacings() == []
 }
 
@@ -100,6 +100,17 @@ test "news of a snapshot, and of its loss, changes the orders without waiting fo
   desk.hear(2, stalled_on: [1])
   desk.wait(1)
   expect desk.last_orders(1).wanted == [] and desk.last_orders(2).known == []
+}
+
+test "a step only counts as built in a status that follows the orders for it" {
+  var desk = Desk([1, 2])
+  desk.wait(5, heard: [1, 2])
+  desk.hear(2, stalled_on: [1])
+  desk.wait(30, heard: [2])  // Helper 2 is given the first step at 5 ms, and reminded at 24.
+  [step] = desk.last_orders(2).wanted else panic("helper 2 starts the forward pass again")
+  ordered_at = each(4, 5, 24)
+  desk.deliver(2, :status(Status { sent_at: 35, ordered_at, held: [step], stalled_on: [] }))
+  expect desk.imager.plan.known().size == if ordered_at >= 5 { 1 } else { 0 }
 }
 
 // The snapshots that it tells the nodes to build on.

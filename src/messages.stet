@@ -17,6 +17,7 @@ pub data Orders {
 
 pub data Status {
   sent_at: Ms,
+  ordered_at: Ms,            // When the orders that it's following were sent.
   held: List<Size>,          // The wanted steps that it has finished.
   stalled_on: List<NodeId>,  // The holders that it has waited too long for a snapshot from.
 }
