@@ -171,3 +171,19 @@ test "the helpers' slots can add up to more than any list could hold" {
   rehearsal.run_to(0)
   expect rehearsal.steps_computed == 9
 }
+
+// Two counts of 31 bits can make a pool of nearly 2^62 slots, and so can these.
+type Plenty = Size where it >= 20
+type Helpers = Int where 1 <= it <= 64
+
+test "with slots to spare, however many, the plan counts them all and repeats nothing" (
+  slots: Plenty,
+  helpers: Helpers,
+) {
+  var rehearsal = Rehearsal(20, slots, nodes: helpers + 1)
+  expect rehearsal.plan.total_slots() == slots * helpers
+  rehearsal.run_to(10)
+  rehearsal.plan.set_helpers(List.filled_by(helpers, at => at + 1))
+  rehearsal.run_to(0)
+  expect rehearsal.steps_computed == 20
+}
