@@ -7,6 +7,9 @@ import ./timing { Ms }
 // This node runs the backward pass and plans the snapshots. The others are its helpers.
 pub const imager_id: NodeId = 0
 
+// The slots of many nodes can add up to more than a Size.
+pub type SlotCount = Int where it >= 0
+
 pub data Location { step: Size, holder: NodeId }
 
 pub data Orders {
@@ -35,7 +38,7 @@ pub table Cause | text: Str {
 }
 
 // `kept` snapshots remain, and there are `slots` to space them in.
-pub data Respacing { node: NodeId, cause: Cause, next_step: Size, kept: Size, slots: Size }
+pub data Respacing { node: NodeId, cause: Cause, next_step: Size, kept: Size, slots: SlotCount }
 
 // What a node tells the user. No other node sees these.
 pub type Event =

@@ -2,7 +2,7 @@
 // nodes' statuses, so it may be behind.
 part proofs/plan
 
-import ./messages { Location, imager_id }
+import ./messages { Location, SlotCount, imager_id }
 import ./sources { NodeId }
 import ./spacing { longest_gap }
 import ./timing { consume_ms, step_ms }
@@ -14,16 +14,16 @@ const lead_factor = 2
 type Stage = waiting | ordered | built
 
 // A planned snapshot. `room` is how many slots may be used to reverse the gap above it.
-data Mark { step: Size, holder: NodeId, room: Size, stage: Stage = :waiting }
+data Mark { step: Size, holder: NodeId, room: SlotCount, stage: Stage = :waiting }
 
 // The unplanned steps just above `base`. A mark in it would be inserted at `index`.
-data Gap { index: Size, base: Size, length: Size, room: Size }
+data Gap { index: Size, base: Size, length: Size, room: SlotCount }
 
 pub type Plan {
   pub readonly slots_per_node: Size,
   lenders: List<NodeId>,
   pub readonly cursor: Size,  // The step that the backward pass needs next.
-  first_room: Size = 0,       // The room of the gap above step 0.
+  first_room: SlotCount = 0,  // The room of the gap above step 0.
   marks: List<Mark> = [],
 }
   claim @slots_per_node >= 1 and @cursor >= 1
@@ -131,11 +131,11 @@ pub fn Plan.new(steps: Size, slots_per_node: Size, helpers: [NodeId]) -> Plan {
   plan
 }
 
-pub fn Plan.total_slots(self) -> Size { @lenders.size * @slots_per_node }
+pub fn Plan.total_slots(self) -> SlotCount { @lenders.size * @slots_per_node }
 
 // How many slots to space the snapshots for. Up to half are left over for working ahead, which cuts
 // the waiting but repeats more steps, as long as the helpers can keep up with those.
-fn Plan.spacing_slots(self) -> Size {
+fn Plan.spacing_slots(self) -> SlotCount {
   claim 1 <= result <= @pool()
 
   total = @total_slots()
