@@ -1,0 +1,10 @@
+#!/bin/sh
+# With a slot for every step, the time should grow with steps × slots, and no faster. This takes
+# about 10 s, where growing with steps × slots × slots would take over 150.
+set -eu
+
+timeout 90 "$PROGRAM" --steps 6000 --slots 6000 --nodes 1 > uninterrupted
+grep -q '^repeated steps  0$' uninterrupted
+
+"$PROGRAM" --steps 6000 > usual
+test "$(grep '^checksum' usual)" = "$(grep '^checksum' uninterrupted)"
