@@ -124,6 +124,7 @@ pub fn Holder.obey(edit self, orders: Orders, now: Ms, edit out: Outbox) {
   prove every stretch in stretches { @is_well_chosen(stretch.source, stretch.target, old @slots) }
 
   // A stretch whose source is no longer wanted takes over its slot.
+  wanted = Set.of(orders.wanted)
   for stretch in stretches {
     invariant @slots.all_distinct(slot => slot.target)
     invariant every slot in @slots { (old @slots).has(slot) or @starts_well(slot, old @slots) }
@@ -131,14 +132,13 @@ pub fn Holder.obey(edit self, orders: Orders, now: Ms, edit out: Outbox) {
       @has_slot_for(target) or stretches.any(each => each.target == target)
     }
 
-    if not @has_taken_on(stretch.target)
-        and @find_spare(stretch.source, orders.wanted) is some(at) {
+    if not @has_taken_on(stretch.target) and @find_spare(stretch.source, wanted) is some(at) {
       out.events.push(:rebuilding(@id, stretch.target, stretch.source))
       @slots[at].target = stretch.target
     }
   }
 
-  @slots.retain(slot => orders.wanted.has(slot.target))
+  @slots.retain(slot => wanted.has(slot.target))
   for at, stretch in stretches {
     invariant @slots.all_distinct(slot => slot.target)
     invariant every slot in @slots { (old @slots).has(slot) or @starts_well(slot, old @slots) }
@@ -166,9 +166,10 @@ fn Holder.choose_stretches(self, wanted: [Size]) -> List<Stretch> {
     @has_slot_for(target) or result.any(stretch => stretch.target == target)
   }
 
+  taken_on = Set.of(@slots.map(slot => slot.target))
   var stretches = List<Stretch>()
   for target in wanted {
-    if not @has_taken_on(target) {
+    if not taken_on.has(target) {
       stretches.push(Stretch { target, source: @cheapest_source(target) })
     }
   }
@@ -177,7 +178,7 @@ fn Holder.choose_stretches(self, wanted: [Size]) -> List<Stretch> {
 }
 
 // The slot that has this source, if it's no longer wanted for anything else.
-fn Holder.find_spare(self, source: Source, wanted: [Size]) -> Size? {
+fn Holder.find_spare(self, source: Source, wanted: Set<Size>) -> Size? {
   if source.origin is not :own_slot { return none }
   @slots.find_where(slot => slot.step() == source.step and not wanted.has(slot.target))
 }

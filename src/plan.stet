@@ -301,6 +301,7 @@ pub fn Plan.note_held(edit self, node: NodeId, held: [Size]) -> ignorable Bool {
     }
   }
 
+  held_steps = Set.of(held)
   var is_news = false
   for index in 0..@marks.size {
     mark = @marks[index]
@@ -310,7 +311,9 @@ pub fn Plan.note_held(edit self, node: NodeId, held: [Size]) -> ignorable Bool {
       node == imager_id and mark.stage is not :waiting
     }
 
-    if is_awaited and held.has(mark.step) and (mark.holder == node or @can_imager_keep(mark)) {
+    if is_awaited
+        and held_steps.has(mark.step)
+        and (mark.holder == node or @can_imager_keep(mark)) {
       @marks[index] = Mark { ..mark, holder: node, stage: :built }
       is_news = true
     }
@@ -401,13 +404,14 @@ pub fn Plan.note_losses(edit self, node: NodeId, held: [Size]) -> Bool {
   proved require @has_room()
   claim @has_room() and @cursor == old @cursor and @lenders == old @lenders
 
-  if not @marks.any(mark => mark.is_missing(node, held)) { return false }
-  @give_up(mark => mark.is_missing(node, held))
+  held_steps = Set.of(held)
+  if not @marks.any(mark => mark.is_missing(node, held_steps)) { return false }
+  @give_up(mark => mark.is_missing(node, held_steps))
   @respace()
   true
 }
 
-fn Mark.is_missing(self, node: NodeId, held: [Size]) -> Bool {
+fn Mark.is_missing(self, node: NodeId, held: Set<Size>) -> Bool {
   @holder == node and @stage is :built and not held.has(@step)
 }
 
