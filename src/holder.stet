@@ -25,6 +25,16 @@ spec fn Slot.holds(self, step: Int) -> Bool {
   @target == step and @content is :filled(snapshot) and snapshot.step == step
 }
 
+// It's the same stretch: it waits for the same snapshot, has just got that, or computes on from it.
+spec fn Slot.carries_on(self, had: Slot) -> Bool {
+  @target == had.target and match (had.content, @content) {
+    (:awaited(before), :awaited(now)) => now.from == before.from
+    (:awaited(before), :filled(now)) => now.step == before.from.step
+    (:filled(before), :filled(now)) => before.step <= now.step <= before.step + 1
+    (:filled(_), :awaited(_)) => false
+  }
+}
+
 fn Slot.needs_work(self) -> Bool { @step() is some(step) and step < @target }
 
 fn Slot.stalled_on(self, now: Ms, timing: Timing) -> NodeId? {
@@ -50,10 +60,10 @@ pub type Holder {
     if slot.content is :awaited(fetch) { fetch.from.holder != @id }
   }
 
-  // Whatever code takes on a new step has to start it from the cheapest snapshot.
+  // Whatever code starts a stretch, or starts one over, has to use the cheapest snapshot.
   claim every method {
     every slot in @slots {
-      (old @slots).any(had => had.target == slot.target) or @starts_well(slot, old @slots)
+      (old @slots).any(had => slot.carries_on(had)) or @starts_well(slot, old @slots)
     }
   }
 
