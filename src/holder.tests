@@ -124,6 +124,31 @@ test "a snapshot that's no longer wanted can still start the stretch that takes 
   expect bench.held() == [9] and bench.out.steps_computed == 9 and bench.fetches_sent() == 0
 }
 
+type Step = Int where 1 <= it <= 12
+type Pause = Int where 0 <= it <= 60
+
+test "however its orders change, each step is built from the nearest one that it had" (
+  changes: List<([Step; 3], Pause)>,
+) {
+  var bench = Bench(3)
+  for (steps, pause) in changes {
+    had = bench.holder.slots.filter_map(slot => slot.step())
+    wanted: List<Size> = Set.of(steps).keys().map(step => step)
+    bench.out.events.clear()
+    bench.order(wanted)
+    for event in bench.out.events {
+      :rebuilding(_, target, source) = event else panic("a helper only tells of its stretches")
+      expect source.step == (had.filter(step => step <= target).max() else 0)
+    }
+
+    expect bench.holder.slots.map(slot => slot.target).sorted() == wanted.sorted()
+    bench.wait(pause)
+  }
+
+  bench.wait(360)
+  expect bench.held().size == bench.holder.slots_in_use()
+}
+
 test "a peer's estimate moves halfway to each fetch, counted from the first request" {
   var bench = Bench(1)
   known: List<Location> = [Location { step: 9, holder: 2 }]

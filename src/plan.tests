@@ -73,6 +73,14 @@ test "a snapshot isn't ordered until the one below it is built" {
   expect plan.wanted_on(1) == [4, 7] and plan.known() == [Location { step: 4, holder: 1 }]
 }
 
+test "a stretch of one or two steps stays with its base, if that node has a slot free" {
+  for (slots, step, expected) in [(2, 11, 1), (2, 12, 1), (2, 13, 2), (1, 11, 2)] {
+    var plan = Plan(20, slots, [1, 2])
+    plan.marks = [Mark { step: 10, holder: 1, room: 1, stage: :built }]
+    expect plan.choose_holder(plan.gap(1), step) == expected
+  }
+}
+
 test "a helper's slot is freed once the imager has its step" {
   var plan = Plan(1, 1, [1])
   plan.update(1)
@@ -131,6 +139,14 @@ test "a helper that no longer has what it built has lost it" {
   plan.note_held(1, [4])
   expect not plan.note_losses(1, [4])
   expect plan.note_losses(1, []) and plan.known() == []
+}
+
+test "a quick restart only costs the snapshots that its helper lost" {
+  var rehearsal = Rehearsal(300, slots: 4, nodes: 5)
+  rehearsal.run_to(290)
+  before = rehearsal.plan.known()
+  expect rehearsal.plan.note_losses(2, [])
+  expect rehearsal.plan.known() == before.filter(place => place.holder != 2)
 }
 
 // Some steps are consumed, the nodes get a few rounds of work done, and then the helpers change.

@@ -14,6 +14,13 @@ test "a status that was overtaken is ignored" {
   expect roster.hear(1, sent_at: 10, now: 11) and not roster.hear(1, sent_at: 9, now: 11)
 }
 
+test "a status that was overtaken doesn't count as hearing from its helper" {
+  var roster = two_helpers()
+  expect roster.hear(1, sent_at: 10, now: 11) and roster.hear(2, sent_at: 99, now: 100)
+  expect not roster.hear(1, sent_at: 9, now: 100)
+  expect roster.find_silent(155) is none and roster.find_silent(156) == 1
+}
+
 test "each bench is twice as long as the last, until the helper delivers" {
   var roster = two_helpers()
   roster.bench(1, 0)
