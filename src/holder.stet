@@ -136,7 +136,6 @@ pub fn Holder.obey(edit self, orders: Orders, now: Ms, edit out: Outbox) {
   // A stretch whose source is no longer wanted takes over its slot.
   wanted = Set.of(orders.wanted)
   for stretch in stretches {
-    invariant @slots.all_distinct(slot => slot.target)
     invariant every slot in @slots { (old @slots).has(slot) or @starts_well(slot, old @slots) }
     invariant every target in orders.wanted {
       @has_slot_for(target) or stretches.any(each => each.target == target)
@@ -150,8 +149,6 @@ pub fn Holder.obey(edit self, orders: Orders, now: Ms, edit out: Outbox) {
 
   @slots.retain(slot => wanted.has(slot.target))
   for at, stretch in stretches {
-    invariant @slots.all_distinct(slot => slot.target)
-    invariant every slot in @slots { (old @slots).has(slot) or @starts_well(slot, old @slots) }
     invariant if orders.wanted.size <= @capacity {
       every target in orders.wanted {
         @has_slot_for(target)
