@@ -6,6 +6,14 @@
 - **What takes up a slot?** Here every state of the forward wave that a node has in memory does,
   even one that it's still computing or fetching. The wave at rest, step 0, takes none, since any
   node can make it. The image and the imager's own backward wave aren't snapshots.
+- **Should the imager do without helpers that slow it down?** Here it uses every helper that
+  answers. Alone, the usual run takes 40 simulated seconds. With four helpers it takes 18, but 96 at
+  `--loss 50` and 1,008 at `--latency 1000`. It could leave them out while they cost more than they
+  save, but then such a run would no longer show the nodes working together.
+- **How large may a run be?** The spec gives no limits, so the counts only have to fit in 31 bits,
+  and nothing is refused beforehand. `--nodes 2147483647` runs out of memory. Every simulated
+  millisecond is played, so `--latency 2147483647` needs about ten minutes for a single step. Limits
+  from the owner would let such runs be refused with exit code 2.
 
 ## Rules that must always hold
 1. The backward pass uses every step exactly once, from the last to the first.
@@ -23,20 +31,22 @@
   nodes, and 12 ms more between racks. Transfers don't slow each other down.
 - A stretch's estimated cost is 10 ms a step, plus a running average of that node's fetches from
   the holder. A tie goes to the later snapshot. The choice is made when the stretch starts.
+- A stretch can start from a snapshot that its node has just been told to free, and then takes over
+  that slot.
 - Repeated steps are all the forward steps that any node computed, less `--steps`. They include
   work that a crash or a new plan threw away, and leave out recording the echoes.
 - The forward pass lasts until the imager has the last step. Waiting is any later time in which it
   doesn't have the next one, even if it's computing that itself.
 - Nodes repeat themselves at a heartbeat of 4 × latency + 20 ms. After six, a silent helper counts as
-  crashed and a transfer as stalled. Anything shorter is waited out.
+  crashed and a transfer as stalled. Anything shorter is waited out. The report names whichever the
+  imager noticed first, so a crash can show as a stall, and lost messages as either.
+- A helper that restarts sooner than that is said to have lost its snapshots, if it had any, and
+  they're respaced. That's never said of a helper that didn't crash.
 - A stall benches its sender, or its receiver if the sender is the imager. A benched helper's
   snapshots are given up. The first bench lasts 24 heartbeats, and each is twice the last until the
   helper delivers a snapshot to the imager.
 - Respacing keeps the surviving snapshots, unless a long gap above them needs their slots.
-- The imager uses every helper that answers, even on a network so slow that it would finish sooner
-  alone.
 - A fault that starts after the run has ended does nothing. Its start and its length can each be up
   to 2^56 ms.
-- The counts only have to fit in 31 bits. A run too large for memory isn't refused beforehand.
 - The rock is fixed, at 80 by 40 cells. The picture leaves out the margins and amplifies the deeper
   rows, while `--numbers` and the checksum cover every cell as it is.

@@ -44,7 +44,9 @@ This crashes node 2 at 8,000 ms of simulated time, and stalls what node 3 sends 
 | `--trace` | Print each stretch's source, and each step as it's consumed |
 | `--numbers` | Print the image's integers in place of the picture |
 
-It exits with 2 for a wrong option. 100,000 steps take about half a minute and 75 MB.
+It exits with 2 for a wrong option, and 3 if its output couldn't be written. 100,000 steps take about
+half a minute and 75 MB. The time also grows with the slots in use: 4,000 steps with a slot for each
+take about 5 s.
 
 ## How it works
 
@@ -69,8 +71,8 @@ Node 0, the *imager*, runs the backward pass. The others are its *helpers*.
 - **The cheapest source.** Whenever a node starts a stretch, or starts one over, neither the wave at
   rest nor any snapshot in its slots or in its latest orders has a lower estimated cost. That
   includes a snapshot that the same orders free. Orders list every snapshot that the plan counts as
-  built, including the imager's. That the nodes' reports reach the plan promptly, and how the fetch
-  estimates are averaged, are only tested.
+  built, including the imager's. That those snapshots really exist, that the nodes' reports reach
+  the plan promptly, and how the fetch estimates are averaged, are only tested.
 - **Respacing.** The plan only uses the helpers that aren't benched. A helper is benched once the
   imager has noted nothing from it for six heartbeats, or is handed a stall that it's to blame for.
   Delivering a snapshot clears its record of benches, and no other message does. Spotting a stall or
