@@ -1,11 +1,6 @@
 # Notes
 
 ## Open questions about the spec
-- **Can the node that builds the image crash?** The spec only speaks of holders crashing. Here node
-  0, the imager, runs the backward pass and never crashes. Any or all of the others may.
-- **What takes up a slot?** Here every state of the forward wave that a node has in memory does,
-  even one that it's still computing or fetching. The wave at rest, step 0, takes none, since any
-  node can make it. The image and the imager's own backward wave aren't snapshots.
 - **Should the imager do without helpers that slow it down?** Here it uses every helper that
   answers. Alone, the usual run takes 40 simulated seconds. With four helpers it takes 18, but 96 at
   `--loss 50` and 1,008 at `--latency 1000`. It could leave them out while they cost more than they
@@ -18,15 +13,19 @@
 ## Rules that must always hold
 1. The backward pass uses every step exactly once, from the last to the first.
 2. I get the same integers as from an uninterrupted run, whatever crashes, stalls or is lost.
-3. No node ever holds more snapshots than it has slots.
+3. No node ever holds more snapshots than it has slots. A state that's being fetched or computed
+   takes a slot too.
 4. Each stretch is rebuilt from the known snapshot with the lowest estimated cost of fetching it
    and computing from it.
 5. When a holder crashes or a transfer stalls, the remaining snapshots are respaced and my run still
    finishes, even if only the imager is left.
 6. The same command always prints the same report.
+7. Node 0, the imager, never crashes. Any or all of the others may.
 
 ## Other rules
 - A forward step takes 10 ms on any node, and consuming one takes 20. A node does one at a time.
+- The wave at rest, step 0, takes no slot, since any node can make it. Nor do the image and the
+  imager's own backward wave.
 - A message takes from `--latency` to twice that. A snapshot takes 4 ms more within a rack of three
   nodes, and 12 ms more between racks. Transfers don't slow each other down.
 - A stretch's estimated cost is 10 ms a step, plus a running average of that node's fetches from
