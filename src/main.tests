@@ -135,3 +135,19 @@ test "every option reaches the simulation" with scenarios {
       == CommandResult { exit_code: 0, stdout: expected }
   })
 }
+
+test "a size that's over a limit is refused, with the options and the limit" with scenarios {
+  with_tool(() => {
+    (command, words) = each(
+      ("--nodes 3 --slots 6667", "--nodes --slots 20000"),
+      ("--nodes 1 --slots 20001", "--nodes --slots 20000"),
+      ("--slots 4001", "--nodes --slots 20000"),
+      ("--nodes 1001 --slots 1", "--nodes 1000"),
+      ("--nodes 2147483647", "--nodes 1000"),
+      ("--steps 100001", "--steps 100000"),
+    )
+    result = run_command(command)
+    expect result.exit_code == 2 and result.stdout == ""
+    expect words.words().all(word => result.stderr.words().has(word))
+  })
+}
