@@ -48,6 +48,11 @@ fn run(options: Options, print: fn([u8]) fails io.Error) uses nothing {
     given.slots == options.slots and given.steps == options.steps
   }
 
+  // No work starts on a size that's over the limits.
+  claim before simulation.run(given, _) {
+    given.steps <= 100_000 and given.nodes <= 1000 and given.nodes * given.slots <= 20_000
+  }
+
   setup = options.setup()
   outcome = simulation.run(setup, (now, event) => {
     if options.trace or event is :respaced(_) { print(report.event_line(now, event)) }
