@@ -5,10 +5,6 @@
   answers. Alone, the usual run takes 40 simulated seconds. With four helpers it takes 18, but 96 at
   `--loss 50` and 1,008 at `--latency 1000`. It could leave them out while they cost more than they
   save, but then such a run would no longer show the nodes working together.
-- **How large may a run be?** The spec gives no limits, so the counts only have to fit in 31 bits,
-  and nothing is refused beforehand. `--nodes 2147483647` runs out of memory. Every simulated
-  millisecond is played, so `--latency 2147483647` needs about ten minutes for a single step. Limits
-  from the owner would let such runs be refused with exit code 2.
 
 ## Rules that must always hold
 1. The backward pass uses every step exactly once, from the last to the first.

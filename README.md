@@ -44,7 +44,10 @@ This crashes node 2 at 8,000 ms of simulated time, and stalls what node 3 sends 
 | `--trace` | Print each stretch's source, and each step as it's consumed |
 | `--numbers` | Print the image's integers in place of the picture |
 
-It exits with 2 for a wrong option, and 3 if its output couldn't be written. 100,000 steps take about
+`--steps` can be up to 100000, `--nodes` up to 1000, and `--nodes` times `--slots` up to 20000. It
+exits with 2 for a larger size or a wrong option, and 3 if its output couldn't be written.
+
+100,000 steps take about
 half a minute and 75 MB. The time also grows with the slots in use: 4,000 steps with a slot for each
 take about 5 s.
 

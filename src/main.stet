@@ -5,12 +5,20 @@ import ./outage { Outage }
 import ./report
 import ./simulation { Count, Setup }
 
+// Larger runs would take too much memory or time.
+type StepCount = Int where 1 <= it <= 100_000
+type NodeCount = Int where 1 <= it <= 1000
+
+type SlotsPerNode = Int
+  where 1 <= it <= 20_000, "must be at least 1, and --nodes times --slots can't be above 20000"
+
 // Runs a wave model forward on simulated nodes, visits its steps from last to first, and prints the
 // image of the rock.
 data Options {
-  steps: Count = 600,  // how many steps the wave takes
-  nodes: Count = 5,    // how many nodes there are, including the imager, node 0
-  slots: Count = 6,    // how many snapshots each node can hold
+  steps: StepCount = 600,  // how many steps the wave takes
+  nodes: NodeCount = 5,    // how many nodes there are, including the imager, node 0
+  // how many snapshots each node can hold, with --nodes times --slots at most 20000
+  slots: SlotsPerNode = 6,
   latency: Count = 1,  // a message takes from N to 2N milliseconds
   seed: Int = 1,       // chooses the network's random delays and losses
   // crash a helper at START ms, and restart it after LENGTH ms if that's given
@@ -21,7 +29,8 @@ data Options {
   trace: Bool,        // also print each stretch that's rebuilt and each step that's consumed
   numbers: Bool,      // print the image's integers in place of the picture
 }
-  where crashes.all(crash => 1 <= crash.node < nodes),
+  where nodes * slots <= 20_000, "--nodes times --slots can't be above 20000",
+    crashes.all(crash => 1 <= crash.node < nodes),
     "--crash needs a helper, from 1 to one less than --nodes",
     stalls.all(stall => stall.node < nodes), "--stall needs a node, from 0 to one less than --nodes"
 

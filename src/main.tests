@@ -151,3 +151,15 @@ test "a size that's over a limit is refused, with the options and the limit" wit
     expect words.words().all(word => result.stderr.words().has(word))
   })
 }
+
+test "--help gives the limits" with scenarios {
+  with_tool(() => {
+    (option, limit) = each(
+      ("--steps", "(1 to 100000)"),
+      ("--nodes", "(1 to 1000)"),
+      ("--slots", "--nodes times --slots at most 20000"),
+    )
+    help = run_command("--help").stdout
+    expect help.lines().any(line => line.trim().starts_with(option) and line.contains(limit))
+  })
+}

@@ -182,7 +182,6 @@ test "the imager isn't given more steps than it has slots, whatever it says that
 }
 
 test "the helpers' slots can add up to more than any list could hold" {
-  // So do those of `--nodes 33554434 --slots 2147483647`, which is too large to run here.
   var rehearsal = Rehearsal(9, slots: 1 << 55, nodes: 4)
   rehearsal.run_to(0)
   expect rehearsal.steps_computed == 9
