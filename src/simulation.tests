@@ -5,6 +5,14 @@ import ./network { Percent }
 import ./sources { Source }
 import ./spacing { fewest_steps }
 
+// The lone time for each number of steps, up to all of them.
+fn lone_times(setup: Setup) -> List<Int> {
+  fewest = fewest_steps(setup.steps, setup.slots)
+  List.filled_by(setup.steps + 1, steps => fewest[steps] * 10 + steps * 20)
+}
+
+fn deadline_of(setup: Setup) -> Int { lone_times(setup)[setup.steps] * 3 / 2 + 1000 }
+
 // Runs a setup, and checks what has to be true of every run. It adds each respacing to `changes`.
 fn watched_run(setup: Setup, edit changes: List<(NodeId, Cause)>) -> Outcome {
   var consumed = List<Size>(), consumed_by = List<Ms>()
@@ -24,6 +32,7 @@ fn watched_run(setup: Setup, edit changes: List<(NodeId, Cause)>) -> Outcome {
   expect outcome.total_ms == outcome.forward_ms + outcome.waiting_ms + setup.steps * consume_ms
   expect outcome.forward_ms == consumed_by[0] - consume_ms
   expect outcome.total_ms == consumed_by.last()
+  expect outcome.total_ms <= deadline_of(setup)
 
   // A step takes 10 ms on any node, and the imager computes none while it's consuming.
   expect outcome.forward_ms >= setup.steps * 10
@@ -62,8 +71,10 @@ test "any nodes and slots give the image of an uninterrupted run" (
 
 test "an imager on its own repeats the fewest steps that its slots allow" {
   slots = each(1, 2, 5, 40)
-  outcome = checked_run(Setup { steps: 40, nodes: 1, slots })
+  setup = Setup { steps: 40, nodes: 1, slots }
+  outcome = checked_run(setup)
   expect outcome.repeated_steps == fewest_steps(40, slots)[40] - 40
+  expect outcome.total_ms == lone_times(setup)[40]
 }
 
 // With no faults, a stretch is only given up while it's waiting for its source, and then it starts
@@ -267,6 +278,29 @@ test "whatever crashes, stalls or is lost, the image is that of an uninterrupted
     nodes,
     slots,
     latency,
+    seed,
+    crashes: crashes.map(crash => crash.outage()),
+    network: Faults { loss, stalls: stalls.map(stall => stall.outage()) },
+  })
+}
+
+type Doublings = Int where 0 <= it <= 9
+
+test "however slow or faulty its helpers, a run ends by its deadline" (
+  steps: Steps,
+  nodes: Few,
+  slots: Few,
+  seed: Int,
+  latency: (Few, Doublings),
+  crashes: List<Mishap>,
+  stalls: List<Mishap>,
+  loss: Percent,
+) {
+  _ = respacings(Setup {
+    steps,
+    nodes,
+    slots,
+    latency: latency.0 << latency.1,
     seed,
     crashes: crashes.map(crash => crash.outage()),
     network: Faults { loss, stalls: stalls.map(stall => stall.outage()) },
