@@ -72,3 +72,20 @@ pub fn first_stride(length: Int, slots: Int) -> Int {
   passes = passes_needed(length, slots)
   min(reach(slots, passes - 1) + 1, length - reach(slots - 1, passes - 1))
 }
+
+// How many steps are computed to reverse a gap of each length, up to this one. Making a gap one
+// step longer adds as many as the passes that it then needs.
+pub fn steps_to_reverse(longest: Size, slots: Int) -> List<Size> {
+  proved require slots >= 1
+  claim result.size == longest + 1
+  claim every length in 1..=longest { result[length - 1] <= result[length] }
+
+  var totals: List<Size> = [0]
+  var passes: Size = 0
+  for length in 1..longest + 1 {
+    if reach(slots, passes) < length { passes += 1 }
+    totals.push(totals[length - 1] + passes)
+  }
+
+  totals
+}

@@ -29,6 +29,11 @@ test "no other spacing computes fewer steps" {
   for length, fewest in fewest_steps(130, slots) { expect steps_computed(length, slots) == fewest }
 }
 
+test "the steps to reverse each length are the fewest" {
+  slots = each(1, 2, 3, 5, 8, 14, 61)
+  expect steps_to_reverse(60, slots) == fewest_steps(60, slots)
+}
+
 test passes_needed {
   0, 3                   => 0
   3, 3                   => 1
