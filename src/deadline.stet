@@ -10,7 +10,6 @@ pub type Deadline {
 }
   claim @lone_ms.size >= 1
   claim every steps in 1..@lone_ms.size { @lone_ms[steps - 1] < @lone_ms[steps] }
-  claim @at == @lone_ms[@lone_ms.size - 1] * 3 / 2 + 1000
 
 pub fn Deadline.new(steps: Size, slots: Size) -> Deadline {
   proved require slots >= 1

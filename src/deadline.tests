@@ -16,3 +16,5 @@ test "the lone times at the limits of size" {
   expect Deadline(100_000, slots: 6).lone_ms.last() == 16_548_600  // As a real run takes.
   expect Deadline(100_000, slots: 20_000).lone_ms.last() == 3_800_000
 }
+
+pub fn moved(deadline: Deadline, at: Ms) -> Deadline { Deadline { ..deadline, at } }

@@ -1,5 +1,6 @@
 // The rules of node 0. It's a holder like the others, and also runs the backward pass and the plan.
 import ./backward { BackwardPass }
+import ./deadline { Deadline }
 import ./holder { Holder }
 import ./messages { Cause, Envelope, Orders, Outbox, Respacing, Status, imager_id }
 import ./plan { Plan, are_helpers }
@@ -14,6 +15,8 @@ type Assignment = Map<Size, Ms>
 pub type Imager {
   pub readonly pass: BackwardPass,
   pub readonly holder: Holder,
+  pub readonly deadline: Deadline,
+  pub readonly has_given_up: Bool = false,  // Whether it's done with its helpers for good.
   pub readonly forward_ms: Ms = 0,  // The time before the last step was ready to be consumed.
   pub readonly waiting_ms: Ms = 0,  // The time since then in which the next step wasn't ready.
   consuming_ms: Ms = 0,
@@ -59,6 +62,7 @@ pub fn Imager.new(steps: Size, slots: Size, helpers: [NodeId], timing: Timing) -
   Imager {
     pass: BackwardPass(steps),
     holder: Holder(imager_id, slots, timing),
+    deadline: Deadline(steps, slots),
     plan: Plan(steps, slots, helpers),
     roster: Roster(helpers, timing),
     timing,
@@ -88,7 +92,7 @@ pub fn Imager.receive(edit self, take envelope: Envelope, now: Ms, edit out: Out
 fn Imager.hear(edit self, helper: NodeId, status: Status, now: Ms, edit out: Outbox) {
   claim @roster.forgives_nobody(old @roster)
 
-  if not @roster.hear(helper, status.sent_at, now) { return }
+  if @has_given_up or not @roster.hear(helper, status.sent_at, now) { return }
   if @roster.readmit(helper, now) {
     @plan.set_helpers(@roster.active())
     @announce(helper, :returned, edit out)
@@ -152,6 +156,22 @@ fn Imager.announce(edit self, node: NodeId, cause: Cause, edit out: Outbox) {
   }))
 }
 
+// The helpers stay on the bench, since their statuses are ignored from here on. Their next orders
+// are empty, like those of any benched helper.
+fn Imager.give_up_on_helpers(edit self, now: Ms, edit out: Outbox) {
+  proved require @pass.next > 0
+
+  for helper in @roster.active() { @roster.bench(helper, now) }
+  @plan.start_over_alone(@pass.next)
+  @has_given_up = true
+  @has_news = true
+  out.events.push(:gave_up(@pass.next))
+
+  // The new plan may order a step that's already in a slot, and can't wait for a heartbeat to hear
+  // of that.
+  @held = []
+}
+
 // One millisecond in the life of the imager.
 pub fn Imager.tick(edit self, now: Ms, edit out: Outbox) {
   claim out.steps_computed == old out.steps_computed + Snapshot.advance.calls.size
@@ -171,6 +191,10 @@ pub fn Imager.tick(edit self, now: Ms, edit out: Outbox) {
     @plan.note_held(imager_id, status.held)
     @held = status.held
     @has_news = true
+  }
+
+  if not @has_given_up and @deadline.is_pressing(now, @pass.next) {
+    @give_up_on_helpers(now, edit out)
   }
 
   while @roster.find_silent(now) is some(helper) { @bench(helper, :silent, now, edit out) }

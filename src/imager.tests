@@ -1,4 +1,10 @@
+import ./deadline { moved }
 import ./messages { Location, Message }
+
+pub fn move_deadline(edit imager: Imager, at: Ms) { imager.deadline = moved(imager.deadline, at) }
+
+// For testing what it does with its helpers, where it would otherwise give up on them.
+pub fn lift_deadline(edit imager: Imager) { move_deadline(edit imager, 1 << 50) }
 
 // An imager whose helpers are played by the test. Its heartbeat is 24 ms, its patience 144 ms, and
 // a first bench is 576 ms.
@@ -50,6 +56,7 @@ fn Desk.next_bench(edit self) -> Ms {
 
 test "a helper's bench doubles each time, until it delivers a snapshot" {
   var desk = Desk([1, 2])
+  lift_deadline(edit desk.imager)
   expect desk.next_bench() == 576 and desk.next_bench() == 1152
   desk.deliver(1, :snapshot(Snapshot.at_rest(:uniform)))
   expect desk.next_bench() == 576 and desk.next_bench() == 1152
@@ -57,6 +64,7 @@ test "a helper's bench doubles each time, until it delivers a snapshot" {
 
 test "asking for a snapshot doesn't shorten a bench, and nor does another helper's delivery" {
   var desk = Desk([1, 2])
+  lift_deadline(edit desk.imager)
   expect desk.next_bench() == 576
   desk.deliver(1, :fetch(5))
   desk.deliver(2, :snapshot(Snapshot.at_rest(:uniform)))

@@ -64,7 +64,7 @@ fn run(options: Options, print: fn([u8]) fails io.Error) uses nothing {
 
   setup = options.setup()
   outcome = simulation.run(setup, (now, event) => {
-    if options.trace or event is :respaced(_) { print(report.event_line(now, event)) }
+    if options.trace or event is :respaced(_) | :gave_up(_) { print(report.event_line(now, event)) }
   })
 
   print(if options.numbers { report.numbers(outcome.image) } else { report.picture(outcome.image) })

@@ -69,6 +69,40 @@ test "it says when it respaces, and why" with scenarios {
   })
 }
 
+test "it says when it gives up on the helpers, with or without --trace" with scenarios {
+  with_tool(() => {
+    trace = each("", " --trace")
+    lines = run_command("--steps 1 --nodes 2 --slots 1 --latency 5000{trace}").stdout
+      .lines()
+      .map(line => "{line}")
+    expect lines[0] == "1015 ms: gave up on the helpers with 1 step to go; finishing alone"
+    expect lines.count(line => line.contains("gave up")) == 1
+    expect lines.last_items(5) == [
+      "repeated steps  0",
+      "forward pass    1025 ms",
+      "waiting         0 ms",
+      "total time      1045 ms",
+      "slots used      1 of 1 on the fullest node",
+    ]
+  })
+}
+
+test "the largest latency doesn't hold a run up past its deadline" with scenarios {
+  with_tool(() => {
+    output = run_command("--steps 2 --latency 2147483647").stdout
+    expect output.lines().filter(line => line[0] is not '|' | '+') == [
+      "1030 ms: gave up on the helpers with 2 steps to go; finishing alone",
+      "checksum        57e5e0d576498399",
+      "steps           2",
+      "repeated steps  0",
+      "forward pass    1050 ms",
+      "waiting         0 ms",
+      "total time      1090 ms",
+      "slots used      2 of 6 on the fullest node",
+    ]
+  })
+}
+
 test "a stall has to name a node, and a loss is a percentage" with scenarios {
   with_tool(() => {
     result = run_command(each("--stall 5@5", "--stall 1@x", "--loss 101", "--loss -1"))

@@ -45,6 +45,7 @@ pub type Event =
   | rebuilding(node: NodeId, target: Size, source: Source)
   | consumed(step: Size)
   | respaced(Respacing)
+  | gave_up(to_go: Size)
 
 // A node's only way to affect anything outside itself.
 pub data Outbox {

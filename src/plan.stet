@@ -398,6 +398,19 @@ pub fn Plan.set_helpers(edit self, helpers: [NodeId]) {
   @respace()
 }
 
+// Plans the remaining steps as if the imager were starting them alone, so that they take no longer
+// than that would. It only keeps the step that it needs next, since respacing around any other
+// snapshot can cost more steps than it saves.
+pub fn Plan.start_over_alone(edit self, cursor: Size) {
+  proved require 1 <= cursor <= @cursor, @has_room()
+  claim @has_room() and @cursor == cursor
+  claim every node: NodeId { not @relies_on(node) }
+
+  @free_consumed(cursor)
+  @give_up(mark => mark.step != cursor or mark.stage is not :built)
+  @set_helpers([])
+}
+
 // A helper may restart before anyone has missed it. Returns true, and respaces, if it no longer has
 // a snapshot that it had built.
 pub fn Plan.note_losses(edit self, node: NodeId, held: [Size]) -> Bool {

@@ -51,6 +51,8 @@ pub fn event_line(now: Ms, event: Event) -> Text {
     :rebuilding(node, target, source) => stretch(node, target, source)
     :consumed(step) => "step {step} is consumed"
     :respaced(change) => respacing(change)
+    :gave_up(to_go) =>
+      "gave up on the helpers with {to_go.with_noun("step", "steps")} to go; finishing alone"
   }
 
   "{now} ms: {what}\n"

@@ -93,6 +93,9 @@ fn Simulation.tick(edit self) -> List<Event> {
   var out = Outbox {}
   while @network.next_arrival(@now) is some(envelope) { @deliver(envelope, edit out) }
 
+  // A helper that was given up on may still get old orders. Its work counts, but isn't reported.
+  if @imager.has_given_up { out.events.clear() }
+
   @imager.tick(@now, edit out)
   @most_slots_used = max(@most_slots_used, @imager.holder.slots_in_use())
   for edit place in @helpers {
@@ -107,6 +110,17 @@ fn Simulation.tick(edit self) -> List<Event> {
   @steps_computed += steps_computed
   @now += 1
   events
+}
+
+fn Simulation.outcome(self) -> Outcome {
+  Outcome {
+    image: @imager.pass.image,
+    repeated_steps: @steps_computed - @setup.steps,
+    forward_ms: @imager.forward_ms,
+    waiting_ms: @imager.waiting_ms,
+    total_ms: @now,
+    most_slots_used: @most_slots_used,
+  }
 }
 
 // Runs until the backward pass has finished, and passes each event to `watch` as it happens.
@@ -139,12 +153,5 @@ pub fn run<E>(setup: Setup, watch: fn(Ms, Event) fails E) -> Outcome {
     for event in simulation.tick() { watch(now, event) }
   }
 
-  Outcome {
-    image: simulation.imager.pass.image,
-    repeated_steps: simulation.steps_computed - setup.steps,
-    forward_ms: simulation.imager.forward_ms,
-    waiting_ms: simulation.imager.waiting_ms,
-    total_ms: simulation.now,
-    most_slots_used: simulation.most_slots_used,
-  }
+  simulation.outcome()
 }

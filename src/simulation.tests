@@ -1,5 +1,5 @@
 import ./backward { uninterrupted_image }
-import ./imager { listed_snapshots }
+import ./imager { lift_deadline, listed_snapshots }
 import ./messages { Cause, Location, Respacing }
 import ./network { Percent }
 import ./sources { Source }
@@ -13,17 +13,18 @@ fn lone_times(setup: Setup) -> List<Int> {
 
 fn deadline_of(setup: Setup) -> Int { lone_times(setup)[setup.steps] * 3 / 2 + 1000 }
 
-// Runs a setup, and checks what has to be true of every run. It adds each respacing to `changes`.
-fn watched_run(setup: Setup, edit changes: List<(NodeId, Cause)>) -> Outcome {
+data Run { setup: Setup, events: List<(Ms, Event)>, outcome: Outcome }
+
+// What has to be true of every run.
+fn Run.check(self, deadline: Int) {
+  Run { setup, events, outcome } = self
   var consumed = List<Size>(), consumed_by = List<Ms>()
-  outcome = run(setup, (now, event) => {
+  for (now, event) in events {
     if event is :consumed(step) {
       consumed.push(step)
       consumed_by.push(now + 1)
     }
-
-    if event is :respaced(change) { changes.push((change.node, change.cause)) }
-  })
+  }
 
   expect consumed == List.filled_by(setup.steps, at => setup.steps - at)
   expect outcome.image == uninterrupted_image(setup.steps)
@@ -32,27 +33,62 @@ fn watched_run(setup: Setup, edit changes: List<(NodeId, Cause)>) -> Outcome {
   expect outcome.total_ms == outcome.forward_ms + outcome.waiting_ms + setup.steps * consume_ms
   expect outcome.forward_ms == consumed_by[0] - consume_ms
   expect outcome.total_ms == consumed_by.last()
-  expect outcome.total_ms <= deadline_of(setup)
+  expect outcome.total_ms <= deadline
 
   // A step takes 10 ms on any node, and the imager computes none while it's consuming.
   expect outcome.forward_ms >= setup.steps * 10
   expect (setup.steps + outcome.repeated_steps) * 10
     <= setup.nodes * outcome.total_ms - setup.steps * consume_ms
-  outcome
 }
 
+fn Run.respacings(self) -> List<(NodeId, Cause)> {
+  @events.filter_map(((_, event)) => {
+    if event is :respaced(change) { (change.node, change.cause) } else { none }
+  })
+}
+
+fn Run.gave_up(self) -> Bool { @events.any(((_, event)) => event is :gave_up(_)) }
+
+fn watched_run(setup: Setup) -> Run {
+  var events = List<(Ms, Event)>()
+  outcome = run(setup, (now, event) => events.push((now, event)))
+  seen = Run { setup, events, outcome }
+  seen.check(deadline_of(setup))
+  seen
+}
+
+// The same, for a simulation that a test has tampered with.
+fn Simulation.finish(edit self) -> Run {
+  var events = List<(Ms, Event)>()
+  while not @imager.pass.is_finished() {
+    now = @now
+    for event in @tick() { events.push((now, event)) }
+  }
+
+  seen = Run { setup: @setup, events, outcome: @outcome() }
+  seen.check(@imager.deadline.at)
+  seen
+}
+
+// A run that gives up finishes even if its helpers never do any work. This one can't.
+fn without_deadline(setup: Setup) -> Simulation {
+  var simulation = Simulation(setup)
+  lift_deadline(edit simulation.imager)
+  simulation
+}
+
+// The nodes have to get this run done together.
 fn respacings(setup: Setup) -> List<(NodeId, Cause)> {
-  var changes = List<(NodeId, Cause)>()
-  _ = watched_run(setup, edit changes)
-  changes
+  seen = watched_run(setup)
+  expect not seen.gave_up()
+  seen.respacings()
 }
 
 // With no faults, no node may be suspected of one.
 fn checked_run(setup: Setup) -> Outcome {
-  var changes = List<(NodeId, Cause)>()
-  outcome = watched_run(setup, edit changes)
-  expect changes == []
-  outcome
+  seen = watched_run(setup)
+  expect not seen.gave_up() and seen.respacings() == []
+  seen.outcome
 }
 
 // The image has something in it from about 25 steps on.
@@ -81,12 +117,18 @@ test "an imager on its own repeats the fewest steps that its slots allow" {
 // over. So the last start of each one says how many steps it took.
 test "the repeated steps are the lengths of all the nodes' stretches, less the first pass" {
   setup = Setup { steps: 60, nodes: each(1, 2, 5), slots: each(1, 4), latency: each(1, 50) }
-  var lengths = Map<(NodeId, Size), Int>()
-  outcome = run(setup, (_, event) => {
+  var lengths = Map<(NodeId, Size), Int>(), simulation = without_deadline(setup)
+  seen = simulation.finish()
+  for (_, event) in seen.events {
     if event is :rebuilding(node, target, source) { lengths[(node, target)] = target - source.step }
-  })
+  }
 
-  expect outcome.repeated_steps == lengths.values().sum() - 60
+  expect seen.outcome.repeated_steps == lengths.values().sum() - 60
+}
+
+test "on a slow network, the steps that the imager computes itself are counted too" {
+  seen = without_deadline(Setup { steps: 600, nodes: 5, slots: 6, latency: 50 }).finish()
+  expect seen.outcome.repeated_steps == 2855
 }
 
 test "a run that's small enough to time by hand" {
@@ -223,6 +265,7 @@ fn history(setup: Setup) -> History {
     seen.held.push(simulation.finished_snapshots())
   }
 
+  expect not simulation.imager.has_given_up
   seen
 }
 
@@ -251,7 +294,14 @@ test "a few lost messages are made up for without respacing" {
 }
 
 test "the run finishes however many messages are lost" {
-  _ = respacings(Setup { ..small_cluster(), network: Faults { loss: each(30, 60, 90, 100) } })
+  setup = Setup { ..small_cluster(), network: Faults { loss: each(30, 60, 90, 100) } }
+  _ = watched_run(setup)
+  _ = without_deadline(setup).finish()
+}
+
+test "the nodes can finish the usual job together on a network that's both slow and lossy" {
+  setup = Setup { steps: 600, nodes: 5, slots: 6, latency: 50, network: Faults { loss: 30 } }
+  _ = without_deadline(setup).finish()
 }
 
 type Moments = Int where 0 <= it <= 25
@@ -273,7 +323,7 @@ test "whatever crashes, stalls or is lost, the image is that of an uninterrupted
   stalls: List<Mishap>,
   loss: Percent,
 ) {
-  _ = respacings(Setup {
+  setup = Setup {
     steps,
     nodes,
     slots,
@@ -281,7 +331,9 @@ test "whatever crashes, stalls or is lost, the image is that of an uninterrupted
     seed,
     crashes: crashes.map(crash => crash.outage()),
     network: Faults { loss, stalls: stalls.map(stall => stall.outage()) },
-  })
+  }
+
+  if watched_run(setup).gave_up() { _ = without_deadline(setup).finish() }
 }
 
 type Doublings = Int where 0 <= it <= 9
@@ -296,7 +348,7 @@ test "however slow or faulty its helpers, a run ends by its deadline" (
   stalls: List<Mishap>,
   loss: Percent,
 ) {
-  _ = respacings(Setup {
+  _ = watched_run(Setup {
     steps,
     nodes,
     slots,
@@ -310,13 +362,13 @@ test "however slow or faulty its helpers, a run ends by its deadline" (
 type Lateness = Int where 70 <= it <= 100
 
 // The network is far slower than the nodes think, so the plan changes again and again while news of
-// the last one is on its way. No option can ask for that, and such a run needn't end.
+// the last one is on its way. No option can ask for that, and only a deadline ends such a run.
 test "however late its news, the imager only counts on snapshots that exist, if nobody crashes" (
   steps: Few,
   latency: Lateness,
   seed: Int,
 ) {
-  var simulation = Simulation(Setup { steps: 3 * steps, nodes: 9, slots: each(1, 2) })
+  var simulation = without_deadline(Setup { steps: 3 * steps, nodes: 9, slots: each(1, 2) })
   simulation.network = Network(Timing { latency }, seed, Faults { loss: 10 })
   while simulation.now < 10_000 and not simulation.imager.pass.is_finished() {
     for event in simulation.tick() {

@@ -2,8 +2,15 @@
 # Runs the built program, $PROGRAM, at sizes that the other tests don't reach.
 set -eu
 
-# Runs the program, and leaves what it prints in the file out.
-run() { "$PROGRAM" "$@" > out; }
+# Runs the program, and leaves what it prints in the file out. The nodes have to get each of these
+# runs done together. Those that give up are in deadline.sh.
+run() {
+  "$PROGRAM" "$@" > out
+  if grep 'gave up' out; then
+    echo "$*: shouldn't have given up"
+    exit 1
+  fi
+}
 
 checksum() { awk '$1 == "checksum" { print $2 }' out; }
 
@@ -42,11 +49,12 @@ END
 
 expect_checksum $usual --crash 1@7000 --crash 2@7000 --crash 3@7000 --crash 4@7000+5000
 expect_checksum $usual --nodes 100 --slots 1 --loss 10
-expect_checksum $usual --latency 50 --loss 30
+expect_checksum $usual --latency 15 --loss 30
 
 # On a slow network, the imager computes some of these itself.
-expect_checksum $usual --latency 50
-grep -q '^repeated steps  2855$' out
+expect_checksum $usual --latency 35 --trace
+grep -q '^repeated steps  2299$' out
+grep -Eq 'node 0 builds step [0-9]+ from (rest|its own)' out
 
 # Helpers that start late build on the imager's snapshots. Without those, they'd repeat 3,046 steps.
 expect_checksum $usual --crash 1@0+9000 --crash 2@0+9000 --crash 3@0+9000 --crash 4@0+9000
