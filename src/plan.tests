@@ -132,6 +132,19 @@ test "work that's under way goes on if its base survives, and the rest is planne
   expect plan.marks.map(mark => mark.step) == [10, 20, 45]
 }
 
+// Keeping step 1, for instance, would cost 17 steps where a fresh start costs 15.
+test "starting over alone computes no more than a fresh start, whatever the imager had built" {
+  var rehearsal = Rehearsal(9, slots: 3, nodes: 1)
+  had = [each(1..5), each(5..10)]
+  rehearsal.plan.marks =
+    had[..each(1, 2)].map(step => { Mark { step, holder: imager_id, room: 1, stage: :built } })
+
+  rehearsal.plan.start_over_alone(9)
+  is_next_kept = rehearsal.plan.known() == [Location { step: 9, holder: imager_id }]
+  rehearsal.run_to(0)
+  expect rehearsal.steps_computed <= fewest_steps(9, 3)[if is_next_kept { 8 } else { 9 }]
+}
+
 test "a helper that no longer has what it built has lost it" {
   var plan = Plan(9, 3, [1])
   plan.update(9)

@@ -1,5 +1,5 @@
 import ./backward { uninterrupted_image }
-import ./imager { lift_deadline, listed_snapshots }
+import ./imager { lift_deadline, listed_snapshots, move_deadline }
 import ./messages { Cause, Location, Respacing }
 import ./network { Percent }
 import ./sources { Source }
@@ -34,11 +34,32 @@ fn Run.check(self, deadline: Int) {
   expect outcome.forward_ms == consumed_by[0] - consume_ms
   expect outcome.total_ms == consumed_by.last()
   expect outcome.total_ms <= deadline
+  @check_giving_up(consumed_by, deadline)
 
   // A step takes 10 ms on any node, and the imager computes none while it's consuming.
   expect outcome.forward_ms >= setup.steps * 10
   expect (setup.steps + outcome.repeated_steps) * 10
     <= setup.nodes * outcome.total_ms - setup.steps * consume_ms
+}
+
+// It gives up once, as soon as it has to, and no helper has any part in what's reported after that.
+fn Run.check_giving_up(self, consumed_by: [Ms], deadline: Int) {
+  lone = lone_times(@setup)
+  var expected = List<(Ms, Event)>()
+  for now in 0..@outcome.total_ms {
+    to_go = @setup.steps - consumed_by.partition_point(done_at => done_at <= now)
+    if now + lone[to_go] >= deadline {
+      expected.push((now, :gave_up(to_go)))
+      break
+    }
+  }
+
+  expect @events.filter(((_, event)) => event is :gave_up(_)) == expected
+  at = @events.find_where(((_, event)) => event is :gave_up(_)) else return
+  for (_, event) in @events[at + 1..] {
+    expect event is :consumed(_)
+      or (event is :rebuilding(node, _, source) and node == 0 and source.origin is not :peer(_))
+  }
 }
 
 fn Run.respacings(self) -> List<(NodeId, Cause)> {
@@ -336,6 +357,33 @@ test "whatever crashes, stalls or is lost, the image is that of an uninterrupted
   if watched_run(setup).gave_up() { _ = without_deadline(setup).finish() }
 }
 
+type MildLatency = Int where 1 <= it <= 2
+
+// Helpers that answer but get no work done would make these runs give up.
+test "a run with mild faults never gives up" (
+  steps: Steps,
+  nodes: Few,
+  slots: Few,
+  seed: Int,
+  latency: MildLatency,
+  mishap: Mishap,
+  is_crash: Bool,
+  loss: Few,
+) {
+  outages: List<Outage> = [mishap.outage()]
+  (crashes, stalls) = if is_crash { (outages, List<Outage>()) } else { (List<Outage>(), outages) }
+  network = Faults { loss, stalls }
+  expect not watched_run(Setup { steps, nodes, slots, latency, seed, crashes, network }).gave_up()
+}
+
+// A stall that's just short enough to be waited out makes the helper look so slow that the imager
+// never fetches from it again. At this latency that isn't mild: it would take 2,224 ms of 2,005.
+test "one slow fetch can make a run give up" {
+  network = Faults { loss: 5, stalls: [Outage { node: 1, start: 0, length: 485 }] }
+  seen = watched_run(Setup { steps: 18, nodes: 2, slots: 5, latency: 5, seed: 16715, network })
+  expect seen.gave_up() and seen.respacings() == []
+}
+
 type Doublings = Int where 0 <= it <= 9
 
 test "however slow or faulty its helpers, a run ends by its deadline" (
@@ -359,6 +407,50 @@ test "however slow or faulty its helpers, a run ends by its deadline" (
   })
 }
 
+// A deadline that leaves this long beyond the lone time makes the imager give up in another state.
+fn with_leeway(setup: Setup, leeway: Ms) -> Simulation {
+  var simulation = Simulation(setup)
+  move_deadline(edit simulation.imager, lone_times(setup)[setup.steps] + leeway)
+  simulation
+}
+
+type Leeway = Int where 0 <= it <= 900
+
+test "whenever it gives up, the rest takes no longer than its lone time" (
+  steps: Steps,
+  nodes: Few,
+  slots: Few,
+  seed: Int,
+  latency: (Few, Few),
+  crashes: List<Mishap>,
+  stalls: List<Mishap>,
+  loss: Percent,
+  leeway: Leeway,
+) {
+  setup = Setup {
+    steps,
+    nodes,
+    slots,
+    latency: latency.0 * latency.1,
+    seed,
+    crashes: crashes.map(crash => crash.outage()),
+    network: Faults { loss, stalls: stalls.map(stall => stall.outage()) },
+  }
+
+  _ = with_leeway(setup, leeway).finish()
+}
+
+test "a small run can give up at any millisecond" {
+  setup = Setup { steps: 6, nodes: each(1, 3), slots: each(1, 2, 3), latency: 8 }
+  for leeway in 0..250 { _ = with_leeway(setup, leeway).finish() }
+}
+
+test "a step that's partly consumed is still to go, and isn't interrupted" {
+  // Its one step is ready at 10 ms, and half consumed at 20.
+  seen = with_leeway(Setup { steps: 1, nodes: 1, slots: 1 }, 20).finish()
+  expect seen.events[1..] == [(20, :gave_up(1)), (29, :consumed(1))]
+}
+
 type Lateness = Int where 70 <= it <= 100
 
 // The network is far slower than the nodes think, so the plan changes again and again while news of
@@ -378,4 +470,16 @@ test "however late its news, the imager only counts on snapshots that exist, if 
     held = simulation.finished_snapshots()
     expect listed_snapshots(simulation.imager).all(place => held.has(place))
   }
+}
+
+test "a run ends by its deadline even if messages are always later than the nodes assume" (
+  steps: Steps,
+  nodes: Few,
+  slots: Few,
+  latency: Lateness,
+  seed: Int,
+) {
+  var simulation = Simulation(Setup { steps, nodes, slots })
+  simulation.network = Network(Timing { latency }, seed, Faults { loss: 10 })
+  expect simulation.finish().outcome.total_ms <= deadline_of(simulation.setup)
 }
