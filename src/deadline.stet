@@ -8,12 +8,12 @@ pub type Deadline {
   // How long each number of steps takes a node that's alone and starts with no snapshots.
   pub readonly lone_ms: List<Ms>,
 }
-  claim @lone_ms.size >= 1
   claim every steps in 1..@lone_ms.size { @lone_ms[steps - 1] < @lone_ms[steps] }
 
 pub fn Deadline.new(steps: Size, slots: Size) -> Deadline {
   proved require slots >= 1
   claim result.lone_ms.size == steps + 1
+  claim result.at == result.lone_ms[steps] * 3 / 2 + 1000
 
   computed = spacing.steps_to_reverse(steps, slots)
   lone_ms: List<Ms> =

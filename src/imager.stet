@@ -34,6 +34,15 @@ pub type Imager {
   claim @pass.next > 0 or @consuming_ms == 0
   claim every method { @pass.steps == old @pass.steps }
   claim every method { @holder.capacity == old @holder.capacity }
+  claim @deadline.lone_ms.size == @pass.steps + 1
+  claim every method { @deadline == old @deadline }
+  // Once it has given up, it never relies on a helper again.
+  claim every method {
+    if old @has_given_up { @has_given_up }
+  }
+  claim if @has_given_up {
+    every node: NodeId { not @roster.has_active(node) }
+  }
 
 // Each millisecond goes to the forward pass, to waiting or to consuming.
 pub spec fn Imager.elapsed_ms(self) -> Int {
@@ -58,6 +67,7 @@ spec fn Imager.sends_plan(self, before: Outbox, after: Outbox) -> Bool {
 pub fn Imager.new(steps: Size, slots: Size, helpers: [NodeId], timing: Timing) -> Imager {
   proved require steps >= 1, slots >= 1, are_helpers(helpers)
   claim result.pass.steps == steps and result.holder.capacity == slots
+  claim result.deadline.at == result.deadline.lone_ms[steps] * 3 / 2 + 1000
 
   Imager {
     pass: BackwardPass(steps),
@@ -161,7 +171,15 @@ fn Imager.announce(edit self, node: NodeId, cause: Cause, edit out: Outbox) {
 fn Imager.give_up_on_helpers(edit self, now: Ms, edit out: Outbox) {
   proved require @pass.next > 0
 
-  for helper in @roster.active() { @roster.bench(helper, now) }
+  active = @roster.active()
+  for at, helper in active {
+    invariant every node: NodeId {
+      if @roster.has_active(node) { active[at..].has(node) }
+    }
+
+    @roster.bench(helper, now)
+  }
+
   @plan.start_over_alone(@pass.next)
   @has_given_up = true
   @has_news = true
@@ -176,9 +194,15 @@ fn Imager.give_up_on_helpers(edit self, now: Ms, edit out: Outbox) {
 pub fn Imager.tick(edit self, now: Ms, edit out: Outbox) {
   claim out.steps_computed == old out.steps_computed + Snapshot.advance.calls.size
   claim if old @pass.next > 0 { @elapsed_ms() == (old self).elapsed_ms() + 1 }
+  claim old @pass.next - 1 <= @pass.next <= old @pass.next
 
   // A helper that has been silent for too long is benched at once.
   claim if old @pass.next > 0 { @roster.is_fresh(now) }
+
+  // It gives up when the time so far and the lone time for the rest reach the deadline.
+  claim if old @pass.next > 0 and not old @has_given_up {
+    @has_given_up == (now + @deadline.lone_ms[old @pass.next] >= @deadline.at)
+  }
 
   // The orders that it sends, and those that it follows itself, are the plan's.
   claim @sends_plan(old out, out)

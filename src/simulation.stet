@@ -49,8 +49,13 @@ type Simulation {
   }
 
   claim @most_slots_used <= @setup.slots
-  claim @now == @imager.elapsed_ms()
+  claim @now == @imager.elapsed_ms() and @imager.pass.steps == @setup.steps
   claim every method { @setup == old @setup }
+  // Until it gives up, there's always the time to finish alone. So it never gives up too late, and
+  // a run that keeps its helpers ends by the deadline.
+  claim @imager.deadline.at == @imager.deadline.lone_ms[@setup.steps] * 3 / 2 + 1000
+  claim @imager.has_given_up
+    or @now + @imager.deadline.lone_ms[@imager.pass.next] <= @imager.deadline.at
 
 spec fn has_slots(node: Holder, slots: Int) -> Bool {
   node.capacity == slots and node.slots_in_use() <= slots
@@ -88,6 +93,11 @@ fn Simulation.deliver(edit self, take envelope: Envelope, edit out: Outbox) {
 fn Simulation.tick(edit self) -> List<Event> {
   require not @imager.pass.is_finished()
   claim @steps_computed == old @steps_computed + Snapshot.advance.calls.size
+
+  // It gives up neither early nor late: exactly the lone time for the steps to go is left.
+  claim if @imager.has_given_up and not old @imager.has_given_up {
+    @imager.deadline.at - old @now == @imager.deadline.lone_ms[old @imager.pass.next]
+  }
 
   @crash_and_start_helpers()
   var out = Outbox {}
