@@ -1,10 +1,10 @@
 # Notes
 
 ## Open questions about the spec
-- **Should the imager do without helpers that slow it down?** Here it uses every helper that
-  answers. Alone, the usual run takes 40 simulated seconds. With four helpers it takes 18, but 96 at
-  `--loss 50` and 1,008 at `--latency 1000`. It could leave them out while they cost more than they
-  save, but then such a run would no longer show the nodes working together.
+- **What do helpers do once the imager has given up on them?** The ticket only says that they
+  aren't reported, and that the work they did counts. Here they learn of it by the network, from
+  orders to hold nothing. What they compute until then counts in the repeated steps, but `--trace`
+  doesn't show it.
 
 ## Rules that must always hold
 1. The backward pass uses every step exactly once, from the last to the first.
@@ -17,6 +17,10 @@
    finishes, even if only the imager is left.
 6. The same command always prints the same report.
 7. Node 0, the imager, never crashes. Any or all of the others may.
+8. No run's total time is past its deadline, whatever crashes, stalls, is lost or is late. A run
+   that gives up on its helpers still keeps rules 1 to 4.
+9. The nodes get the work done together. A lone node, README's example and runs with mild faults
+   never give up.
 
 ## Other rules
 - A forward step takes 10 ms on any node, and consuming one takes 20. A node does one at a time.
@@ -41,7 +45,12 @@
   snapshots are given up. The first bench lasts 24 heartbeats, and each is twice the last until the
   helper delivers a snapshot to the imager.
 - Respacing keeps the surviving snapshots, unless a long gap above them needs their slots.
+- On giving up, the imager keeps the step that it needs next, if it has that, and plans the rest
+  afresh. Its other snapshots can only be the source of its first stretch. So such a run often ends
+  right at its deadline.
+- The lines about respacing and giving up write counts with commas, as in `2,000 steps to go`.
 - A fault that starts after the run has ended does nothing. Its start and its length can each be up
   to 2^56 ms.
+- A size that doesn't fit in 64 bits is refused as "out of range", without naming the limit.
 - The rock is fixed, at 80 by 40 cells. The picture leaves out the margins and amplifies the deeper
   rows, while `--numbers` and the checksum cover every cell as it is.

@@ -47,9 +47,33 @@ This crashes node 2 at 8,000 ms of simulated time, and stalls what node 3 sends 
 `--steps` can be up to 100000, `--nodes` up to 1000, and `--nodes` times `--slots` up to 20000. It
 exits with 2 for a larger size or a wrong option, and 3 if its output couldn't be written.
 
-100,000 steps take about
-half a minute and 75 MB. The time also grows with the slots in use: 4,000 steps with a slot for each
-take about 5 s.
+Some runs within those limits still take very long on a real clock, since every simulated
+millisecond is played on every node. 100,000 steps take about 20 s and 75 MB by default, but:
+- **Many steps with one slot** grow with the square of the steps. On one node, or after giving up on
+  the helpers, 3,000 take over a minute, so 100,000 would take about a day. Two slots would take
+  several minutes.
+- **Many slots in use:** 20,000 steps with a slot for each take about a minute and 1.1 GB.
+- **Many nodes:** `--nodes 1000 --slots 20` takes about two minutes with `--steps 5000` or with
+  `--loss 40`, and far longer with more steps.
+
+## The deadline
+
+Helpers can slow a run down, so every run has a deadline in simulated time, whatever crashes,
+stalls, is lost or is late.
+
+- The *lone time* for N steps is the total time of `--steps N --nodes 1` with the same `--slots`.
+- The *deadline* is one and a half times the lone time for all the steps, plus 1,000 ms. The usual
+  job takes 40,140 ms alone, so its deadline is 61,210 ms.
+- As soon as the time so far, plus the lone time for the steps still to go, reaches the deadline,
+  the imager gives up on all its helpers for good. A step that's partly consumed is still to go.
+
+It then finishes alone by the deadline, with the same image. At `--latency 1000` it says:
+
+    21070 ms: gave up on the helpers with 600 steps to go; finishing alone
+
+No helper is reported after that, even by `--trace`, but their work counts in the repeated steps.
+Nobody can foresee whether helpers will pay, so a run that gives up might have finished sooner had
+it kept them.
 
 ## How it works
 
@@ -62,6 +86,8 @@ Node 0, the *imager*, runs the backward pass. The others are its *helpers*.
   next few steps.
 - **A helper that goes silent or stalls** is benched, and the plan is respaced around the survivors
   (src/imager.stet, src/roster.stet). With no helpers left, the imager finishes alone.
+- **When only the lone time is left** before the deadline (src/deadline.stet), the imager benches
+  every helper, and plans the remaining steps as a lone node would from the start.
 
 ## How sure it is
 
@@ -84,6 +110,12 @@ Node 0, the *imager*, runs the backward pass. The others are its *helpers*.
   built and the imager is ordered to hold it. It always finds a free slot for a new snapshot, and
   one to give up for a crowded gap, so it never reaches its two `panic`s. That the nodes then get
   the work done, so that the run ends, is only tested.
+- **The deadline.** The imager gives up in just the millisecond that the rule says, and never plans
+  on a helper again. So a run that keeps its helpers ends by the deadline, and one that gives up has
+  exactly the lone time left. That it then needs no more than that, and so ends by the deadline too,
+  is only tested. So is that the lone times, which come from a formula, are those of real runs.
+- **The size.** No run starts on a size that's over the limits. That the limits themselves are
+  allowed, and what a refusal says, are only tested.
 - **The counts.** The repeated steps are all the forward steps that any node computed, less the
   number of steps. The total time is the forward pass, the waiting and 20 ms for each step. Where
   the forward pass ends and the waiting begins is only tested.
@@ -91,7 +123,10 @@ Node 0, the *imager*, runs the backward pass. The others are its *helpers*.
 The compiler also checks that the report can't depend on anything but the options.
 
 **Only tested,** besides the above:
-- Runs finish under generated crashes, stalls and lost messages.
+- Runs finish under generated crashes, stalls and lost messages, even with the deadline taken away.
+- A lone node never gives up, and nor do small runs with mild faults: one crash or stall, up to 5%
+  loss and a latency of 1 or 2.
+- Giving up is reported once, and no helper or helper's snapshot appears in the report after it.
 - A lone imager repeats the fewest steps possible, and helpers take away most of the waiting.
 - The formula behaves as a wave, and its image is brightest on the layers.
 - The network's delays and faults, and the time that a forward step takes.
