@@ -1,10 +1,7 @@
 # Notes
 
 ## Open questions about the spec
-- **What do helpers do once the imager has given up on them?** The ticket only says that they
-  aren't reported, and that the work they did counts. Here they learn of it by the network, from
-  orders to hold nothing. What they compute until then counts in the repeated steps, but `--trace`
-  doesn't show it.
+None.
 
 ## Rules that must always hold
 1. The backward pass uses every step exactly once, from the last to the first.
@@ -15,17 +12,24 @@
    and computing from it.
 5. When a holder crashes or a transfer stalls, the remaining snapshots are respaced and my run still
    finishes, even if only the imager is left.
-6. The same command always prints the same report.
+6. The same command, on the same survey, always prints the same report.
 7. Node 0, the imager, never crashes. Any or all of the others may.
 8. No run's total time is past its deadline, whatever crashes, stalls, is lost or is late. A run
    that gives up on its helpers still keeps rules 1 to 4.
 9. The nodes get the work done together. A lone node, README's example and runs with mild faults
    never give up.
+10. A survey is either refused before anything is printed, or gives exactly its uninterrupted image,
+    whatever crashes, stalls or is lost.
+11. Putting what `--echoes` prints in place of a survey's `real` or `echo` lines gives the same
+    image, at the same `--steps`.
+12. A survey changes only the image and its checksum. Every other line of the report, with `--trace`
+    too, is as without it.
 
 ## Other rules
 - A forward step takes 10 ms on any node, and consuming one takes 20. A node does one at a time.
 - The wave at rest, step 0, takes no slot, since any node can make it. Nor do the image and the
-  imager's own backward wave.
+  imager's own backward wave. Every node knows the survey, even after a restart, at no cost in slots
+  or simulated time.
 - A message takes from `--latency` to twice that. A snapshot takes 4 ms more within a rack of three
   nodes, and 12 ms more between racks. Transfers don't slow each other down.
 - A stretch's estimated cost is 10 ms a step, plus a running average of that node's fetches from
@@ -33,7 +37,8 @@
 - A stretch can start from a snapshot that its node has just been told to free, and then takes over
   that slot.
 - Repeated steps are all the forward steps that any node computed, less `--steps`. They include
-  work that a crash or a new plan threw away, and leave out recording the echoes.
+  work that a crash or a new plan threw away, and leave out recording the echoes and checking
+  their loudness.
 - The forward pass lasts until the imager has the last step. Waiting is any later time in which it
   doesn't have the next one, even if it's computing that itself.
 - Nodes repeat themselves at a heartbeat of 4 × latency + 20 ms. After six, a silent helper counts as
@@ -48,9 +53,19 @@
 - On giving up, the imager keeps the step that it needs next, if it has that, and plans the rest
   afresh. Its other snapshots can only be the source of its first stretch. So such a run often ends
   right at its deadline.
+- Helpers learn that they've been given up on by the network, from orders to hold nothing. What they
+  compute until then counts in the repeated steps, but `--trace` doesn't show it.
 - The lines about respacing and giving up write counts with commas, as in `2,000 steps to go`.
 - A fault that starts after the run has ended does nothing. Its start and its length can each be up
   to 2^56 ms.
 - A size that doesn't fit in 64 bits is refused as "out of range", without naming the limit.
-- The rock is fixed, at 80 by 40 cells. The picture leaves out the margins and amplifies the deeper
+- The rock is always 80 by 40 cells. The picture leaves out the margins and amplifies the deeper
   rows, while `--numbers` and the checksum cover every cell as it is.
+- A survey's numbers may have a sign or leading zeros. Its keywords are in lower case, and a comment
+  can't follow them on a line. A comment needn't be UTF-8, and a byte-order mark is skipped.
+- Shots and echoes beyond `--steps` still have to be written correctly, and such a shot counts as a
+  `shot` line. They can't make a survey too loud.
+- Step 1's echoes are played back last. They add nothing to the image, but can be too loud.
+- A survey with no `real` or `echo` line has no echoes, so its image is blank.
+- Rows 0 and 39 can be painted, but their pressure is always 0, so that changes nothing.
+- A wrong option is refused before the survey is read.
