@@ -2,7 +2,7 @@ import cli
 import io
 import ./network { Faults, Percent }
 import ./outage { Outage }
-import ./report
+import ./report { Contrast }
 import ./simulation { Count, Setup }
 
 // Larger runs would take too much memory or time.
@@ -28,6 +28,7 @@ data Options {
   loss: Percent = 0,  // lose this percentage of all messages
   trace: Bool,        // also print each stretch that's rebuilt and each step that's consumed
   numbers: Bool,      // print the image's integers in place of the picture
+  harder: Bool,       // draw the layers that are harder than the model, in place of the softer ones
 }
   where nodes * slots <= 20_000, "--nodes times --slots can't be above 20000",
     crashes.all(crash => 1 <= crash.node < nodes),
@@ -67,7 +68,9 @@ fn run(options: Options, print: fn([u8]) fails io.Error) uses nothing {
     if options.trace or event is :respaced(_) | :gave_up(_) { print(report.event_line(now, event)) }
   })
 
-  print(if options.numbers { report.numbers(outcome.image) } else { report.picture(outcome.image) })
+  image = outcome.image
+  contrast: Contrast = if options.harder { :harder } else { :softer }
+  print(if options.numbers { report.numbers(image) } else { report.picture(image, contrast) })
   print(report.summary(setup, outcome))
 }
 

@@ -197,3 +197,15 @@ test "--help gives the limits" with scenarios {
     expect help.lines().any(line => line.trim().starts_with(option) and line.contains(limit))
   })
 }
+
+test "--harder changes the picture and nothing else" with scenarios {
+  with_tool(() => {
+    command = "--steps 40 --trace --crash 1@300"
+    softer = run_command(command).stdout
+    harder = run_command("{command} --harder").stdout
+    expect harder != softer
+    expect harder.lines().filter(line => line[0] != '|')
+      == softer.lines().filter(line => line[0] != '|')
+    expect run_command("{command} --numbers --harder") == run_command("{command} --numbers")
+  })
+}

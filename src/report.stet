@@ -24,26 +24,35 @@ pub fn numbers(image: Cells) -> Text {
 // The start of the SHA-256 of `numbers`, for comparing one run with another.
 fn checksum(image: Cells) -> Text { codec.hex(sha256.sha256(numbers(image))[..8]) }
 
+// A layer makes the image positive if it's softer than the model, and negative if it's harder.
+pub table Contrast | sign: Int {
+  softer           | 1
+  harder           | -1
+}
+
 // Draws the reflectors. Echoes fade with depth, so deeper rows are amplified, as is usual.
-pub fn picture(image: Cells) -> Text {
-  rows = List.filled_by(end_row - first_row, at => strengths(image, first_row + at))
+pub fn picture(image: Cells, contrast: Contrast = :softer) -> Text {
+  rows = List.filled_by(end_row - first_row, at => strengths(image, first_row + at, contrast))
   strongest = rows.flat_map(row => row).max() else panic("the picture has cells")
   edge = "+" + "-".repeat(width - 2 * margin) + "+\n"
 
   var text = copy edge
   for row in rows {
     text.add("|")
-    for strength in row { text.push(shades[strength * shades.size / (strongest + 1)]) }
+    for strength in row {
+      text.push(shades[Int(strength * shades.size / (strongest + 1))])
+    }
+
     text.add("|\n")
   }
 
   text + edge
 }
 
-// The layers are softer than the rock around them, which makes the image positive there.
-fn strengths(image: Cells, row: Size) -> List<Int> {
+// A loud image nearly fills an Int before it's amplified.
+fn strengths(image: Cells, row: Size, contrast: Contrast) -> List<i128> {
   shown = image[row * width + margin..(row + 1) * width - margin]
-  shown.map(value => max(value, 0) * (row - margin))
+  shown.map(value => max(i128(value) * contrast.sign, 0) * (row - margin))
 }
 
 pub fn event_line(now: Ms, event: Event) -> Text {

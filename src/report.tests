@@ -33,6 +33,19 @@ test "the picture leaves out the margins and negative values, and amplifies the 
   expect drawn == [(0, 0, '.'), (8, 1, '+'), (19, 63, '@')]
 }
 
+test "the harder layers are drawn from the negated integers" (values: List<i32>) {
+  var image = image_with([(20, 20, 5), (20, 21, -7)])
+  for at, value in values { image[at * 83 % cell_count] = value }
+  expect picture(image, :harder) == picture(image.map(value => -value))
+}
+
+test "the largest integers are drawn in proportion" {
+  contrast = each(Contrast.all)
+  most = if contrast is :softer { Int.max_value() } else { Int.min_value() }
+  text = picture(image_with([(31, 8, most), (31, 9, most / 4), (31, 10, most / -2)]), contrast)
+  expect text.lines()[20].starts_with("|@:  ")
+}
+
 test "each figure of the summary is on its own line" {
   outcome = Outcome {
     image: image_with([]),
