@@ -16,6 +16,12 @@ pub const surface = margin * width
 // Stiffness and damping are fractions of this.
 const scale = 256
 
+// The square of the wave's speed. The model is only stable while it's well below half of `scale`.
+pub type Stiffness = u8 where 1 <= it <= 100
+
+pub type Row = Int where 0 <= it < height
+pub type Column = Int where 0 <= it < width
+
 // A geologist models `uniform` rock. The echoes come from the layers that the real rock also has.
 pub type Rock = uniform | layered
 

@@ -1,0 +1,21 @@
+// A slice of rock, and the rectangles that it's painted with.
+import ./wave { Column, Row, Stiffness, cell_count, width }
+
+// The stiffness of each cell.
+pub type Rock = List<Stiffness> where it.size == cell_count
+
+// A rectangle that includes its edges.
+pub data Patch { top: Row, bottom: Row, left: Column, right: Column, stiffness: Stiffness }
+
+fn Patch.covers(self, cell: Size) -> Bool {
+  @top <= cell / width <= @bottom and @left <= cell % width <= @right
+}
+
+pub fn unpainted() -> Rock { List.filled(cell_count, 96) }
+
+// Later patches paint over earlier ones.
+pub fn painted(base: Rock, patches: [Patch]) -> Rock {
+  List.filled_by(cell_count, cell => {
+    patches.last_where(patch => patch.covers(cell))?.stiffness else base[cell]
+  })
+}
