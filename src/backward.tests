@@ -1,12 +1,14 @@
+import ./recording { built_in_recording }
+
 // Keeps every state in memory, which is what the nodes can't do.
-pub fn uninterrupted_image(steps: Size) -> Cells {
-  var latest = Snapshot.at_rest(:uniform), states = List<Snapshot>()
-  for _ in 0..steps {
+pub fn uninterrupted_image(recording: Recording) -> Cells {
+  var latest = Snapshot.at_rest(recording.model), states = List<Snapshot>()
+  for _ in 0..recording.steps() {
     latest.advance()
     states.push(latest)
   }
 
-  var pass = BackwardPass.new(steps)
+  var pass = BackwardPass.new(recording)
   for state in reverse states { pass.consume(state) }
   expect pass.is_finished()
   pass.image
@@ -18,7 +20,7 @@ fn brightest_row(image: Cells, column: Size, rows: [Int]) -> Int? {
 
 // The claims say that the image follows a formula. This tests that the formula finds the rock.
 test "the image is brightest on the layers, on both sides of the fault" {
-  image = uninterrupted_image(120)
+  image = uninterrupted_image(built_in_recording(120))
   upper = List.filled_by(11, at => 12 + at)
   lower = List.filled_by(9, at => 23 + at)
   expect brightest_row(image, 34, upper) == 16
@@ -27,5 +29,5 @@ test "the image is brightest on the layers, on both sides of the fault" {
 }
 
 test "the image is blank until an echo has come back" {
-  expect uninterrupted_image(10).all(value => value == 0)
+  expect uninterrupted_image(built_in_recording(10)).all(value => value == 0)
 }

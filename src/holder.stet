@@ -1,7 +1,7 @@
 // The rules that every node follows to lend its slots: fill them with the steps that it's asked
 // for, each from the cheapest snapshot that it knows of, and give a copy to whoever asks.
 import ./messages { Envelope, Location, Orders, Outbox, Status, imager_id }
-import ./snapshot { Snapshot }
+import ./snapshot { Scene, Snapshot }
 import ./sources { NodeId, Source }
 import ./timing { Ms, Timing, near_transfer_ms, step_ms }
 
@@ -46,6 +46,7 @@ pub type Holder {
   pub readonly id: NodeId,
   pub readonly capacity: Size,
   timing: Timing,
+  model: Frozen<Scene>,
   slots: List<Slot> = [],
   known: List<Location> = [],
   ordered_at: Ms = 0,
@@ -67,10 +68,10 @@ pub type Holder {
     }
   }
 
-pub fn Holder.new(id: NodeId, capacity: Size, timing: Timing) -> Holder {
+pub fn Holder.new(id: NodeId, capacity: Size, timing: Timing, model: Frozen<Scene>) -> Holder {
   claim result.capacity == capacity and result.id == id
 
-  Holder { id, capacity, timing }
+  Holder { id, capacity, timing, model }
 }
 
 pub fn Holder.slots_in_use(self) -> Size { @slots.size }
@@ -250,7 +251,7 @@ fn Holder.start_stretch(self, stretch: Stretch, now: Ms, edit out: Outbox) -> Sl
   Stretch { target, source } = stretch
   out.events.push(:rebuilding(@id, target, source))
   content: Content = match source.origin {
-    :at_rest => :filled(Snapshot.at_rest(:uniform))
+    :at_rest => :filled(Snapshot.at_rest(@model))
     :own_slot => :filled(@snapshot(source.step) else panic("it was chosen from the slots"))
     :peer(holder) => {
       out.send(@id, holder, :fetch(source.step))

@@ -1,5 +1,7 @@
+import ./survey { built_in_model }
+
 fn snapshot_of(step: Size) -> Snapshot {
-  var snapshot = Snapshot.at_rest(:uniform)
+  var snapshot = Snapshot.at_rest(built_in_model())
   for _ in 0..step { snapshot.advance() }
   snapshot
 }
@@ -7,7 +9,9 @@ fn snapshot_of(step: Size) -> Snapshot {
 // Node 1, with a clock and a record of all that it has sent.
 data Bench { holder: Holder, now: Ms = 0, out: Outbox = Outbox {} }
 
-fn Bench.new(slots: Size) -> Bench { Bench { holder: Holder(1, slots, Timing { latency: 1 }) } }
+fn Bench.new(slots: Size) -> Bench {
+  Bench { holder: Holder(1, slots, Timing { latency: 1 }, built_in_model()) }
+}
 
 fn Bench.deliver(edit self, from: NodeId, take message: messages.Message) {
   @holder.receive(Envelope { from, to: 1, message }, @now, edit @out)
@@ -197,7 +201,7 @@ test "with nothing new to say, it reports once a heartbeat" {
 }
 
 test "a peer that it hasn't tried is expected to take an average round trip within a rack" {
-  var bench = Bench { holder: Holder(1, 1, Timing { latency: 10 }) }
+  var bench = Bench { holder: Holder(1, 1, Timing { latency: 10 }, built_in_model()) }
   bench.order([9], known: [Location { step: 8, holder: 2 }])
   expect bench.last_source()?.fetch_ms == 15 + 15 + 4
 }

@@ -4,6 +4,7 @@ import ./deadline { Deadline }
 import ./holder { Holder }
 import ./messages { Cause, Envelope, Orders, Outbox, Respacing, Status, imager_id }
 import ./plan { Plan, are_helpers }
+import ./recording { Recording }
 import ./roster { Roster }
 import ./snapshot { Snapshot }
 import ./sources { NodeId }
@@ -32,7 +33,9 @@ pub type Imager {
   claim every node: NodeId { @plan.relies_on(node) == @roster.has_active(node) }
   claim @plan.slots_per_node == @holder.capacity
   claim @pass.next > 0 or @consuming_ms == 0
-  claim every method { @pass.steps == old @pass.steps }
+  claim every method {
+    @pass.steps == old @pass.steps and @pass.recording == old @pass.recording
+  }
   claim every method { @holder.capacity == old @holder.capacity }
   claim @deadline.lone_ms.size == @pass.steps + 1
   claim every method { @deadline == old @deadline }
@@ -64,14 +67,20 @@ spec fn Imager.sends_plan(self, before: Outbox, after: Outbox) -> Bool {
   }
 }
 
-pub fn Imager.new(steps: Size, slots: Size, helpers: [NodeId], timing: Timing) -> Imager {
-  proved require steps >= 1, slots >= 1, are_helpers(helpers)
-  claim result.pass.steps == steps and result.holder.capacity == slots
-  claim result.deadline.at == result.deadline.lone_ms[steps] * 3 / 2 + 1000
+pub fn Imager.new(
+  take recording: Recording,
+  slots: Size,
+  helpers: [NodeId],
+  timing: Timing,
+) -> Imager {
+  proved require recording.steps() >= 1, slots >= 1, are_helpers(helpers)
+  claim result.pass.recording == recording and result.holder.capacity == slots
+  claim result.deadline.at == result.deadline.lone_ms[result.pass.steps] * 3 / 2 + 1000
 
+  steps = recording.steps()
   Imager {
-    pass: BackwardPass(steps),
-    holder: Holder(imager_id, slots, timing),
+    holder: Holder(imager_id, slots, timing, recording.model),
+    pass: BackwardPass(recording),
     deadline: Deadline(steps, slots),
     plan: Plan(steps, slots, helpers),
     roster: Roster(helpers, timing),

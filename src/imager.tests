@@ -1,5 +1,7 @@
 import ./deadline { moved }
 import ./messages { Location, Message }
+import ./recording { built_in_recording }
+import ./survey { built_in_model }
 
 pub fn move_deadline(edit imager: Imager, at: Ms) { imager.deadline = moved(imager.deadline, at) }
 
@@ -11,7 +13,7 @@ pub fn lift_deadline(edit imager: Imager) { move_deadline(edit imager, 1 << 50) 
 data Desk { imager: Imager, now: Ms = 0, out: Outbox = Outbox {} }
 
 fn Desk.new(helpers: [NodeId]) -> Desk {
-  Desk { imager: Imager(steps: 20, slots: 2, helpers, Timing { latency: 1 }) }
+  Desk { imager: Imager(built_in_recording(20), slots: 2, helpers, Timing { latency: 1 }) }
 }
 
 fn Desk.deliver(edit self, from: NodeId, take message: Message) {
@@ -58,7 +60,7 @@ test "a helper's bench doubles each time, until it delivers a snapshot" {
   var desk = Desk([1, 2])
   lift_deadline(edit desk.imager)
   expect desk.next_bench() == 576 and desk.next_bench() == 1152
-  desk.deliver(1, :snapshot(Snapshot.at_rest(:uniform)))
+  desk.deliver(1, :snapshot(Snapshot.at_rest(built_in_model())))
   expect desk.next_bench() == 576 and desk.next_bench() == 1152
 }
 
@@ -67,7 +69,7 @@ test "asking for a snapshot doesn't shorten a bench, and nor does another helper
   lift_deadline(edit desk.imager)
   expect desk.next_bench() == 576
   desk.deliver(1, :fetch(5))
-  desk.deliver(2, :snapshot(Snapshot.at_rest(:uniform)))
+  desk.deliver(2, :snapshot(Snapshot.at_rest(built_in_model())))
   expect desk.next_bench() == 1152
 }
 

@@ -2,8 +2,10 @@ import cli
 import io
 import ./network { Faults, Percent }
 import ./outage { Outage }
+import ./recording { Recording }
 import ./report { Contrast }
 import ./simulation { Count, Setup }
+import ./survey { Survey }
 
 // Larger runs would take too much memory or time.
 type StepCount = Int where 1 <= it <= 100_000
@@ -54,17 +56,18 @@ fn Options.setup(self) -> Setup {
 // It can't read the clock or anything else outside, so the report depends on the options alone.
 fn run(options: Options, print: fn([u8]) fails io.Error) uses nothing {
   // What's proved of a run's slots and steps is about the numbers that the user gave.
-  claim before simulation.run(given, _) {
+  claim before simulation.run(given, _, _) {
     given.slots == options.slots and given.steps == options.steps
   }
 
   // No work starts on a size that's over the limits.
-  claim before simulation.run(given, _) {
+  claim before simulation.run(given, _, _) {
     given.steps <= 100_000 and given.nodes <= 1000 and given.nodes * given.slots <= 20_000
   }
 
   setup = options.setup()
-  outcome = simulation.run(setup, (now, event) => {
+  recording = Recording(Survey.built_in(options.steps), options.steps)
+  outcome = simulation.run(setup, recording, (now, event) => {
     if options.trace or event is :respaced(_) | :gave_up(_) { print(report.event_line(now, event)) }
   })
 

@@ -2,6 +2,7 @@
 import codec
 import sha256
 import server/scenarios { CommandResult, run_command }
+import ./recording { built_in_recording }
 
 fn with_tool(scene: fn()) { scenarios.run(main, autostart: false, scene) }
 
@@ -160,7 +161,11 @@ test "every option reaches the simulation" with scenarios {
   }
 
   var expected = ""
-  outcome = simulation.run(setup, (now, event) => expected.add(report.event_line(now, event)))
+  outcome = simulation.run(
+    setup,
+    built_in_recording(40),
+    (now, event) => expected.add(report.event_line(now, event)),
+  )
   expected.add(report.numbers(outcome.image) + report.summary(setup, outcome))
   with_tool(() => {
     sizes = "--steps 40 --nodes 4 --slots 3 --latency 2 --seed 7"

@@ -1,5 +1,6 @@
 import ./messages { Message }
 import ./snapshot { Snapshot }
+import ./survey { built_in_model }
 
 // Sends a hundred copies at time 0, and returns when each of them arrives.
 fn arrivals(take network: Network, from: NodeId, to: NodeId, message: Message) -> List<Ms> {
@@ -22,7 +23,7 @@ test "a message takes from the latency to twice that" {
 }
 
 test "a snapshot takes longer, and longer still between racks" {
-  message = Message.snapshot(Snapshot.at_rest(:uniform))
+  message = Message.snapshot(Snapshot.at_rest(built_in_model()))
   expect span(arrivals(Network(slow, seed: 1), 0, 2, message)) == (7, 10)
   expect span(arrivals(Network(slow, seed: 1), 2, 3, message)) == (15, 18)
 }
@@ -33,7 +34,7 @@ test "it loses about the share of messages that it's told to" {
 }
 
 test "a stall holds up only its node's snapshots, until every stall that follows on has ended" {
-  message = Message.snapshot(Snapshot.at_rest(:uniform))
+  message = Message.snapshot(Snapshot.at_rest(built_in_model()))
   stalls: List<Outage> = [
     Outage { node: 1, start: 50, length: 50 },
     Outage { node: 1, start: 0, length: 60 },

@@ -1,8 +1,5 @@
-// A slice of rock, and the rectangles that it's painted with.
-import ./wave { Column, Row, Stiffness, cell_count, width }
-
-// The stiffness of each cell.
-pub type Rock = List<Stiffness> where it.size == cell_count
+// Paints a slice of rock with rectangles.
+import ./wave { Column, Rock, Row, Stiffness, cell_count, width }
 
 // A rectangle that includes its edges.
 pub data Patch { top: Row, bottom: Row, left: Column, right: Column, stiffness: Stiffness }

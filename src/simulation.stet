@@ -5,6 +5,7 @@ import ./imager { Imager }
 import ./messages { Envelope, Event, Outbox, imager_id }
 import ./network { Faults, Network }
 import ./outage { Outage }
+import ./recording { Recording }
 import ./snapshot { Snapshot }
 import ./sources { NodeId }
 import ./timing { Ms, Timing, consume_ms }
@@ -50,7 +51,9 @@ type Simulation {
 
   claim @most_slots_used <= @setup.slots
   claim @now == @imager.elapsed_ms() and @imager.pass.steps == @setup.steps
-  claim every method { @setup == old @setup }
+  claim every method {
+    @setup == old @setup and @imager.pass.recording == old @imager.pass.recording
+  }
   // Until it gives up, there's always the time to finish alone. So it never gives up too late, and
   // a run that keeps its helpers ends by the deadline.
   claim @imager.deadline.at == @imager.deadline.lone_ms[@setup.steps] * 3 / 2 + 1000
@@ -61,11 +64,13 @@ spec fn has_slots(node: Holder, slots: Int) -> Bool {
   node.capacity == slots and node.slots_in_use() <= slots
 }
 
-fn Simulation.new(setup: Setup) -> Simulation {
+fn Simulation.new(setup: Setup, take recording: Recording) -> Simulation {
+  proved require recording.steps() == setup.steps
+
   helper_ids: List<NodeId> = List.filled_by(setup.nodes - 1, at => at + 1)
   Simulation {
     setup,
-    imager: Imager(setup.steps, setup.slots, helper_ids, setup.timing()),
+    imager: Imager(recording, setup.slots, helper_ids, setup.timing()),
     helpers: List.filled(helper_ids.size, none),
     network: Network(setup.timing(), setup.seed, setup.network),
   }
@@ -77,7 +82,7 @@ fn Simulation.crash_and_start_helpers(edit self) {
     if @setup.crashes.any(crash => crash.covers(at + 1, @now)) {
       helper = none
     } else if helper is none {
-      helper = Holder(at + 1, @setup.slots, @setup.timing())
+      helper = Holder(at + 1, @setup.slots, @setup.timing(), @imager.pass.recording.model)
     }
   }
 }
@@ -134,20 +139,21 @@ fn Simulation.outcome(self) -> Outcome {
 }
 
 // Runs until the backward pass has finished, and passes each event to `watch` as it happens.
-pub fn run<E>(setup: Setup, watch: fn(Ms, Event) fails E) -> Outcome {
-  // The image depends on the number of steps, and on nothing else in the setup.
+pub fn run<E>(setup: Setup, take recording: Recording, watch: fn(Ms, Event) fails E) -> Outcome {
+  proved require recording.steps() == setup.steps
+
+  // The image depends on the recording, and on nothing in the setup but its number of steps.
   claim if succeeds {
     every cell in 0..cell_count {
-      result.image[cell] == exact_image(setup.steps, setup.steps, cell)
+      result.image[cell] == exact_image(recording, setup.steps, cell)
     }
   }
 
   claim if succeeds { result.most_slots_used <= setup.slots }
 
-  // Every forward step that's computed anywhere is counted as a repeat, apart from the first pass
-  // and the two that record the echoes.
+  // Every forward step that's computed anywhere is counted as a repeat, apart from the first pass.
   claim if succeeds {
-    result.repeated_steps == Snapshot.advance.calls.size - 3 * setup.steps
+    result.repeated_steps == Snapshot.advance.calls.size - setup.steps
   }
 
   // The waiting is all the time that went to neither the forward pass nor consuming.
@@ -155,9 +161,9 @@ pub fn run<E>(setup: Setup, watch: fn(Ms, Event) fails E) -> Outcome {
     result.waiting_ms == result.total_ms - result.forward_ms - setup.steps * consume_ms
   }
 
-  var simulation = Simulation(setup)
+  var simulation = Simulation(setup, recording)
   while not simulation.imager.pass.is_finished() {
-    invariant simulation.steps_computed == Snapshot.advance.calls.size - 2 * setup.steps
+    invariant simulation.steps_computed == Snapshot.advance.calls.size
 
     now = simulation.now
     for event in simulation.tick() { watch(now, event) }

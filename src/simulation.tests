@@ -2,6 +2,7 @@ import ./backward { uninterrupted_image }
 import ./imager { lift_deadline, listed_snapshots, move_deadline }
 import ./messages { Cause, Location, Respacing }
 import ./network { Percent }
+import ./recording { built_in_recording }
 import ./sources { Source }
 import ./spacing { fewest_steps }
 
@@ -12,6 +13,8 @@ fn lone_times(setup: Setup) -> List<Int> {
 }
 
 fn deadline_of(setup: Setup) -> Int { lone_times(setup)[setup.steps] * 3 / 2 + 1000 }
+
+fn started(setup: Setup) -> Simulation { Simulation(setup, built_in_recording(setup.steps)) }
 
 data Run { setup: Setup, events: List<(Ms, Event)>, outcome: Outcome }
 
@@ -27,7 +30,7 @@ fn Run.check(self, deadline: Int) {
   }
 
   expect consumed == List.filled_by(setup.steps, at => setup.steps - at)
-  expect outcome.image == uninterrupted_image(setup.steps)
+  expect outcome.image == uninterrupted_image(built_in_recording(setup.steps))
   expect 1 <= outcome.most_slots_used <= setup.slots
   expect outcome.repeated_steps >= 0
   expect outcome.total_ms == outcome.forward_ms + outcome.waiting_ms + setup.steps * consume_ms
@@ -72,7 +75,7 @@ fn Run.gave_up(self) -> Bool { @events.any(((_, event)) => event is :gave_up(_))
 
 fn watched_run(setup: Setup) -> Run {
   var events = List<(Ms, Event)>()
-  outcome = run(setup, (now, event) => events.push((now, event)))
+  outcome = run(setup, built_in_recording(setup.steps), (now, event) => events.push((now, event)))
   seen = Run { setup, events, outcome }
   seen.check(deadline_of(setup))
   seen
@@ -93,7 +96,7 @@ fn Simulation.finish(edit self) -> Run {
 
 // A run that gives up finishes even if its helpers never do any work. This one can't.
 fn without_deadline(setup: Setup) -> Simulation {
-  var simulation = Simulation(setup)
+  var simulation = started(setup)
   lift_deadline(edit simulation.imager)
   simulation
 }
@@ -181,7 +184,7 @@ test "a helper that restarts is used again" {
 
 test "a helper that restarts is empty, and has the same slots as before" {
   setup = Setup { ..small_cluster(), crashes: [Outage { node: 1, start: 700, length: 1 }] }
-  var simulation = Simulation(setup)
+  var simulation = started(setup)
   for _ in 0..700 { _ = simulation.tick() }
   expect simulation.helpers[0] is some(before) and before.slots_in_use() > 0
   _ = simulation.tick()
@@ -192,7 +195,7 @@ test "a helper that restarts is empty, and has the same slots as before" {
 
 test "the fullest node can be a helper or the imager" {
   // Its helper holds every step before the imager has fetched any.
-  var simulation = Simulation(Setup { steps: 9, nodes: 2, slots: 9 })
+  var simulation = started(Setup { steps: 9, nodes: 2, slots: 9 })
   while simulation.imager.holder.slots_in_use() == 0 { _ = simulation.tick() }
   expect simulation.most_slots_used == 9
   expect checked_run(Setup { steps: 7, nodes: 1, slots: 9 }).most_slots_used == 7
@@ -200,7 +203,7 @@ test "the fullest node can be a helper or the imager" {
 
 test "a respacing says how far the run has got, and what it has left to work with" {
   setup = Setup { ..small_cluster(), crashes: [Outage { node: 2, start: 1000 }] }
-  var simulation = Simulation(setup), to_go = 60, changes = List<Respacing>()
+  var simulation = started(setup), to_go = 60, changes = List<Respacing>()
   while changes.is_empty() {
     for event in simulation.tick() {
       if event is :consumed(_) { to_go -= 1 }
@@ -274,7 +277,7 @@ fn Simulation.finished_snapshots(self) -> List<Location> {
 }
 
 fn history(setup: Setup) -> History {
-  var simulation = Simulation(setup), seen = History {}
+  var simulation = started(setup), seen = History {}
   while not simulation.imager.pass.is_finished() {
     started_at = simulation.now
     for event in simulation.tick() {
@@ -409,7 +412,7 @@ test "however slow or faulty its helpers, a run ends by its deadline" (
 
 // A deadline that leaves this long beyond the lone time makes the imager give up in another state.
 fn with_leeway(setup: Setup, leeway: Ms) -> Simulation {
-  var simulation = Simulation(setup)
+  var simulation = started(setup)
   move_deadline(edit simulation.imager, lone_times(setup)[setup.steps] + leeway)
   simulation
 }
@@ -479,7 +482,7 @@ test "a run ends by its deadline even if messages are always later than the node
   latency: Lateness,
   seed: Int,
 ) {
-  var simulation = Simulation(Setup { steps, nodes, slots })
+  var simulation = started(Setup { steps, nodes, slots })
   simulation.network = Network(Timing { latency }, seed, Faults { loss: 10 })
   expect simulation.finish().outcome.total_ms <= deadline_of(simulation.setup)
 }

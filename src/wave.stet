@@ -22,25 +22,13 @@ pub type Stiffness = u8 where 1 <= it <= 100
 pub type Row = Int where 0 <= it < height
 pub type Column = Int where 0 <= it < width
 
-// A geologist models `uniform` rock. The echoes come from the layers that the real rock also has.
-pub type Rock = uniform | layered
+// The stiffness of each cell.
+pub type Rock = List<Stiffness> where it.size == cell_count
 
 pub type Cells = List<Int> where it.size == cell_count
 
 // The pressure in each cell, after the latest step and after the one before it.
 pub type Wave { pub readonly now: Cells, pub readonly before: Cells }
-
-// A level layer that's broken by a fault, above a dipping one.
-fn is_in_layer(cell: Size) -> Bool {
-  row = cell / width
-  column = cell % width
-  row == (if column < 44 { 16 } else { 19 }) or row == 29 - column / 20
-}
-
-// The square of the wave's speed. The model is only stable while it's well below half of `scale`.
-fn stiffness(rock: Rock, cell: Size) -> u8 {
-  if rock is :layered and is_in_layer(cell) { 60 } else { 96 }
-}
 
 fn damping(cell: Size) -> u8 {
   row = cell / width
@@ -52,7 +40,7 @@ fn damping(cell: Size) -> u8 {
 // The wave equation for one cell. `around` is the total pressure in its four neighbors.
 pub spec fn next_pressure(rock: Rock, cell: Int, now: Int, before: Int, around: Int) -> Int {
   if not (width <= cell < cell_count - width) { return 0 }
-  force = stiffness(rock, cell) * (around - 4 * now) - damping(cell) * (now - before)
+  force = rock[cell] * (around - 4 * now) - damping(cell) * (now - before)
   2 * now - before + force / scale
 }
 
@@ -74,7 +62,7 @@ pub fn Wave.advance(edit self, rock: Rock, push: [Int]) {
     now = @now[cell]
     before = @before[cell]
     around = @now[cell - 1] + @now[cell + 1] + @now[cell - width] + @now[cell + width]
-    force = stiffness(rock, cell) * (around - 4 * now) - damping(cell) * (now - before)
+    force = rock[cell] * (around - 4 * now) - damping(cell) * (now - before)
     pushed = if surface <= cell < surface + width { push[cell - surface] } else { 0 }
     next[cell] = 2 * now - before + force / scale + pushed
   }

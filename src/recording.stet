@@ -1,0 +1,41 @@
+// Stands in for the work in the field, which happens before any node starts.
+import ./snapshot { Scene, Snapshot }
+import ./survey { Survey }
+import ./wave { surface, width }
+
+// All that an image is made from.
+pub type Recording {
+  pub readonly model: Frozen<Scene>,
+  pub readonly echoes: List<List<Int>>,  // A row for each step from the first.
+}
+  claim every row in @echoes { row.size == width }
+
+pub fn Recording.steps(self) -> Size { @echoes.size }
+
+pub spec fn Recording.is_of(self, survey: Survey, steps: Int) -> Bool {
+  @model == survey.model
+    and @echoes.size == steps
+    and every at, row in @echoes { is_echo_of(survey, at + 1, row) }
+}
+
+spec fn is_echo_of(survey: Survey, step: Int, row: [Int]) -> Bool {
+  row.size == width and every column in 0..width { row[column] == survey.echo(step, column) }
+}
+
+pub fn Recording.new(survey: Survey, steps: Size) -> Recording {
+  claim result.is_of(survey, steps)
+
+  var real = Snapshot.at_rest(survey.real), modeled = Snapshot.at_rest(survey.model)
+  var echoes = List<List<Int>>()
+  for done in 0..steps {
+    invariant real.step == done and modeled.step == done and echoes.size == done
+
+    real.advance()
+    modeled.advance()
+    echoes.push(List.filled_by(width, column => {
+      real.wave.now[surface + column] - modeled.wave.now[surface + column]
+    }))
+  }
+
+  Recording { model: survey.model, echoes }
+}
