@@ -44,6 +44,7 @@ This crashes node 2 at 8,000 ms of simulated time, and stalls what node 3 sends 
 | `--trace` | Print each stretch's source, and each step as it's consumed |
 | `--numbers` | Print the image's integers in place of the picture |
 | `--harder` | Draw the picture from the negated integers, to show layers that are harder than the model |
+| `--echoes` | Print only the echoes, a line for each column, whatever other output is asked for |
 
 `--steps` can be up to 100000, `--nodes` up to 1000, and `--nodes` times `--slots` up to 20000. It
 exits with 2 for a larger size or a wrong option, and 3 if its output couldn't be written.

@@ -6,6 +6,7 @@ import ./recording { Recording }
 import ./report { Contrast }
 import ./simulation { Count, Setup }
 import ./survey { Survey }
+import ./wave { width }
 
 // Larger runs would take too much memory or time.
 type StepCount = Int where 1 <= it <= 100_000
@@ -31,6 +32,7 @@ data Options {
   trace: Bool,        // also print each stretch that's rebuilt and each step that's consumed
   numbers: Bool,      // print the image's integers in place of the picture
   harder: Bool,       // draw the layers that are harder than the model, in place of the softer ones
+  echoes: Bool,       // print only the echoes, as the lines of a survey
 }
   where nodes * slots <= 20_000, "--nodes times --slots can't be above 20000",
     crashes.all(crash => 1 <= crash.node < nodes),
@@ -65,8 +67,13 @@ fn run(options: Options, print: fn([u8]) fails io.Error) uses nothing {
     given.steps <= 100_000 and given.nodes <= 1000 and given.nodes * given.slots <= 20_000
   }
 
-  setup = options.setup()
   recording = Recording(Survey.built_in(options.steps), options.steps)
+  if options.echoes {
+    for column in 0..width { print(report.echo_line(recording, column)) }
+    return
+  }
+
+  setup = options.setup()
   outcome = simulation.run(setup, recording, (now, event) => {
     if options.trace or event is :respaced(_) | :gave_up(_) { print(report.event_line(now, event)) }
   })

@@ -214,3 +214,18 @@ test "--harder changes the picture and nothing else" with scenarios {
     expect run_command("{command} --numbers --harder") == run_command("{command} --numbers")
   })
 }
+
+test "--echoes prints a line for each column, whatever other output is asked for" with scenarios {
+  var expected = ""
+  recording = built_in_recording(30)
+  for column in 0..80 {
+    expected.add("echo {column} {recording.echoes.map(row => "{row[column]}").join(" ")}\n")
+  }
+
+  expect expected.contains(" -")
+  with_tool(() => {
+    others = each("", " --trace --numbers --harder --crash 1@0")
+    expect run_command("--steps 30 --echoes{others}")
+      == CommandResult { exit_code: 0, stdout: expected }
+  })
+}

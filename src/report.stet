@@ -2,10 +2,11 @@
 import codec
 import sha256
 import ./messages { Event, Respacing }
+import ./recording { Recording }
 import ./simulation { Outcome, Setup }
 import ./sources { NodeId, Source }
 import ./timing { Ms }
-import ./wave { Cells, height, margin, width }
+import ./wave { Cells, Column, height, margin, width }
 
 const shades = " .:-=+*#%@"
 
@@ -53,6 +54,13 @@ pub fn picture(image: Cells, contrast: Contrast = :softer) -> Text {
 fn strengths(image: Cells, row: Size, contrast: Contrast) -> List<i128> {
   shown = image[row * width + margin..(row + 1) * width - margin]
   shown.map(value => max(i128(value) * contrast.sign, 0) * (row - margin))
+}
+
+// A column's echoes, as a survey gives them.
+pub fn echo_line(recording: Recording, column: Column) -> Text {
+  var text = "echo {column}"
+  for row in recording.echoes { text.add(" {row[column]}") }
+  text + "\n"
 }
 
 pub fn event_line(now: Ms, event: Event) -> Text {
