@@ -25,17 +25,27 @@ spec fn is_echo_of(survey: Survey, step: Int, row: [Int]) -> Bool {
 pub fn Recording.new(survey: Survey, steps: Size) -> Recording {
   claim result.is_of(survey, steps)
 
-  var real = Snapshot.at_rest(survey.real), modeled = Snapshot.at_rest(survey.model)
-  var echoes = List<List<Int>>()
-  for done in 0..steps {
-    invariant real.step == done and modeled.step == done and echoes.size == done
-
-    real.advance()
-    modeled.advance()
-    echoes.push(List.filled_by(width, column => {
-      real.wave.now[surface + column] - modeled.wave.now[surface + column]
-    }))
+  echoes: List<List<Int>> = match survey.echoes {
+    :simulated(real) => differences(real, survey.model, steps)
+    :given(traces) => List.filled_by(steps, at => traces.map(trace => Int(trace.get(at) else 0)))
   }
 
   Recording { model: survey.model, echoes }
+}
+
+// The real rock's surface pressures less the model's, after each step.
+fn differences(real: Frozen<Scene>, model: Frozen<Scene>, steps: Size) -> List<List<Int>> {
+  var heard = Snapshot.at_rest(real), modeled = Snapshot.at_rest(model)
+  var echoes = List<List<Int>>()
+  for done in 0..steps {
+    invariant heard.step == done and modeled.step == done and echoes.size == done
+
+    heard.advance()
+    modeled.advance()
+    echoes.push(List.filled_by(width, column => {
+      heard.wave.now[surface + column] - modeled.wave.now[surface + column]
+    }))
+  }
+
+  echoes
 }

@@ -1,7 +1,11 @@
 import ./survey { Survey }
 
 fn uniform() -> Frozen<Scene> { Survey.built_in(600).model }
-fn layered() -> Frozen<Scene> { Survey.built_in(600).real }
+
+fn layered() -> Frozen<Scene> {
+  :simulated(real) = Survey.built_in(600).echoes else panic("the built-in survey has a real rock")
+  real
+}
 
 // The claims say that the code follows the formula. These test that the formula behaves as a wave.
 fn after(scene: Frozen<Scene>, steps: Int) -> Snapshot {

@@ -2,13 +2,32 @@
 import ./rock { Patch, painted, unpainted }
 import ./shots { Shot, Shots }
 import ./snapshot { Scene, pressure }
-import ./wave { surface }
+import ./wave { Rock, surface, width }
 
-pub data Survey { model: Frozen<Scene>, real: Frozen<Scene> }
+pub type Echo = Int where -999_999_999 <= it <= 999_999_999
+
+// What was recorded at each column, after step 1, step 2 and so on.
+pub type Traces = List<List<Echo>> where it.size == width
+
+pub type Echoes = simulated(real: Frozen<Scene>) | given(Traces)
+
+pub data Survey { model: Frozen<Scene>, echoes: Echoes }
+
+// Its echoes come from firing the same shots into the real rock.
+pub fn Survey.simulated(model: Rock, real: Rock, shots: Shots) -> Survey {
+  Survey {
+    model: Frozen.of(Scene { rock: model, shots }),
+    echoes: :simulated(Frozen.of(Scene { rock: real, shots })),
+  }
+}
 
 // The echo that's heard at a column of the surface, without the sound of the shot itself.
 pub spec fn Survey.echo(self, step: Int, column: Int) -> Int {
-  pressure(@real, step, surface + column) - pressure(@model, step, surface + column)
+  match @echoes {
+    :simulated(real) =>
+      pressure(real, step, surface + column) - pressure(@model, step, surface + column)
+    :given(traces) => if traces.get(column) is some(trace) { trace.get(step - 1) else 0 } else { 0 }
+  }
 }
 
 // A level layer that's broken by a fault, above a dipping one.
@@ -31,8 +50,5 @@ pub fn Survey.built_in(steps: Size) -> Survey {
     Shot { step: at * steps_per_shot, column: shot_columns[at % shot_columns.size] }
   }))
 
-  Survey {
-    model: Frozen.of(Scene { rock: unpainted(), shots }),
-    real: Frozen.of(Scene { rock: painted(unpainted(), built_in_layers), shots }),
-  }
+  Survey.simulated(unpainted(), painted(unpainted(), built_in_layers), shots)
 }
