@@ -5,7 +5,7 @@ import ./snapshot { Snapshot, pressure }
 import ./wave { Cells, Wave, cell_count, surface, width }
 
 // The pressure in a cell once the last `played` of the echoes have been played back.
-spec fn played_back(recording: Recording, played: Int, cell: Int) -> Int {
+pub spec fn played_back(recording: Recording, played: Int, cell: Int) -> Int {
   decreases played
 
   if not (0 < played <= recording.steps() and width <= cell < cell_count - width) { return 0 }
