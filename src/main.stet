@@ -1,11 +1,13 @@
 import cli
 import io
+import ./loudness { TooLoud }
 import ./network { Faults, Percent }
 import ./outage { Outage }
 import ./recording { Recording }
 import ./report { Contrast }
 import ./simulation { Count, Setup }
 import ./survey { Survey }
+import ./survey_file { FormatError }
 import ./wave { width }
 
 // Larger runs would take too much memory or time.
@@ -18,8 +20,9 @@ type SlotsPerNode = Int
 // Runs a wave model forward on simulated nodes, visits its steps from last to first, and prints the
 // image of the rock.
 data Options {
+  survey: cli.File?,  // image the rock, shots and echoes in this file, and not the built-in ones
   steps: StepCount = 600,  // how many steps the wave takes
-  nodes: NodeCount = 5,    // how many nodes there are, including the imager, node 0
+  nodes: NodeCount = 5,  // how many nodes there are, including the imager, node 0
   // how many snapshots each node can hold, with --nodes times --slots at most 20000
   slots: SlotsPerNode = 6,
   latency: Count = 1,  // a message takes from N to 2N milliseconds
@@ -55,8 +58,17 @@ fn Options.setup(self) -> Setup {
   }
 }
 
-// It can't read the clock or anything else outside, so the report depends on the options alone.
-fn run(options: Options, print: fn([u8]) fails io.Error) uses nothing {
+fn read_survey(file: cli.File, steps: Size) -> Recording {
+  survey = survey_file.parse(io.read(file.path()))
+  loudness.record_if_quiet(survey, steps)
+}
+
+fn refusal(file: cli.File, why: LogLine) -> u8 { io.report(2, "backwave: {file}: {why}") }
+
+// It can't read the clock or anything else outside, so the report depends on its arguments alone.
+fn run(options: Options, recording: Recording, print: fn([u8]) fails io.Error) uses nothing {
+  proved require recording.steps() == options.steps
+
   // What's proved of a run's slots and steps is about the numbers that the user gave.
   claim before simulation.run(given, _, _) {
     given.slots == options.slots and given.steps == options.steps
@@ -67,7 +79,6 @@ fn run(options: Options, print: fn([u8]) fails io.Error) uses nothing {
     given.steps <= 100_000 and given.nodes <= 1000 and given.nodes * given.slots <= 20_000
   }
 
-  recording = Recording(Survey.built_in(options.steps), options.steps)
   if options.echoes {
     for column in 0..width { print(report.echo_line(recording, column)) }
     return
@@ -86,7 +97,19 @@ fn run(options: Options, print: fn([u8]) fails io.Error) uses nothing {
 
 fn main() -> u8 {
   options = cli.read<Options>("backwave") catch e { return cli.report(e) }
-  io.with_stdout(print => run(options, print)) catch e {
+  recording = if options.survey is some(file) {
+    read_survey(file, options.steps) catch e {
+      return match e {
+        io.Error(error) => io.report(2, "backwave: can't read the survey: {error}")
+        FormatError(error) => refusal(file, "{error}")
+        TooLoud(error) => refusal(file, "{error}")
+      }
+    }
+  } else {
+    Recording(Survey.built_in(options.steps), options.steps)
+  }
+
+  io.with_stdout(print => run(options, recording, print)) catch e {
     return io.report(3, "backwave: the output is incomplete: {e}")
   }
 

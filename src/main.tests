@@ -1,7 +1,7 @@
 // These tests run the real main on a simulated machine.
 import codec
 import sha256
-import server/scenarios { CommandResult, run_command }
+import server/scenarios { CommandResult, run_command, write_file }
 import ./recording { built_in_recording }
 
 fn with_tool(scene: fn()) { scenarios.run(main, autostart: false, scene) }
@@ -227,5 +227,145 @@ test "--echoes prints a line for each column, whatever other output is asked for
     others = each("", " --trace --numbers --harder --crash 1@0")
     expect run_command("--steps 30 --echoes{others}")
       == CommandResult { exit_code: 0, stdout: expected }
+  })
+}
+
+fn run_survey(survey: Str, options: Str) -> CommandResult {
+  write_file("mine.txt", survey)
+  run_command("--survey mine.txt {options}")
+}
+
+test "a hard sill is imaged through the model, by a helper that has restarted too" with scenarios {
+  survey = """
+    # A hard sill, under rock that stiffens with depth
+    real 24 24 20 59 100
+
+    model 0 39 0 79 78
+    model 0 18 0 79 74
+    model\t0 13  0 79 70
+    shot 0 20
+    shot 120 60
+    shot 240 40
+    shot 360 30
+    shot 480 50
+    shot 5000 40
+
+    """
+  expected = """
+    7124 ms: node 1 went silent with 554 steps to go; kept 12 snapshots, and respaced for 12 slots
+    7902 ms: node 1 is back with 523 steps to go; kept 8 snapshots, and respaced for 18 slots
+    +----------------------------------------------------------------+
+    |                                                                |
+    |                                                                |
+    |                                                                |
+    |                                                                |
+    |                                                                |
+    |                       ... .         .  .                       |
+    |                         ..  .    ..                            |
+    |                                .                               |
+    |                                                                |
+    |                                                                |
+    |                                                                |
+    |                                                                |
+    |            :--=+++++***##%@@@%%@%%@@@%%#***+++++=-:            |
+    |                                                                |
+    |                                                                |
+    |                                                                |
+    |                               .:.                              |
+    |                                                                |
+    |                                                                |
+    |                        .       .      .                        |
+    +----------------------------------------------------------------+
+    checksum        97eeecb537d2ce7f
+    steps           600
+    repeated steps  1744
+    forward pass    6185 ms
+    waiting         1632 ms
+    total time      19817 ms
+    slots used      6 of 6 on the fullest node
+
+    """
+  with_tool(() => {
+    expect run_survey(survey, "--harder --nodes 4 --crash 1@7000+900")
+      == CommandResult { exit_code: 0, stdout: expected }
+  })
+}
+
+test "the echoes of overlapping shots in a real rock" with scenarios {
+  heard = Map.of_pairs([
+    (38, "0 0 0 -33"),
+    (39, "0 0 -89 -804"),
+    (40, "0 -237 -2051 -10899"),
+    (41, "0 63 334 1008"),
+    (42, "0 0 58 450"),
+    (43, "0 0 0 21"),
+  ])
+  var expected = ""
+  for column in 0..80 {
+    expected.add("echo {column} {heard.get(column) else "0 0 0 0"}\n")
+  }
+
+  survey = "shot 0 40\r\nshot 0 40\r\nshot 1 41\r\nreal 8 9 40 42 20\r\nmodel 8 8 41 41 100\r\n"
+  with_tool(() => {
+    expect run_survey(survey, "--echoes --steps 4 --numbers --trace")
+      == CommandResult { exit_code: 0, stdout: expected }
+  })
+}
+
+test "echoes from the field are imaged" with scenarios {
+  pulse = "-2 -14 -66 -234 -568 -888 -668 284 1454 2000 1454 284 -668 -888 -568 -234 -66 -14 -2"
+  var survey = "shot 0 50\nmodel 14 39 0 79 90\necho 2 9000000\n"
+  for (column, delay) in [(46, 20), (50, 18), (56, 24)] {
+    survey.add("echo {column} {"0 ".repeat(delay)}{pulse}\n")
+  }
+
+  with_tool(() => {
+    result = run_survey(survey, "--steps 40 --nodes 1 --slots 3")
+    expect result.exit_code == 0
+    expect result.stdout.lines().filter(line => not line.trim_chars(ascii_set("|+- ")).is_empty())
+      == [
+        "|                                    :  ::  .=:    :             |",
+        "|                                     . .*@@=    :-              |",
+        "|                                             :=-.               |",
+        "checksum        21c6526f9714f1ac",
+        "steps           40",
+        "repeated steps  95",
+        "forward pass    400 ms",
+        "waiting         950 ms",
+        "total time      2150 ms",
+        "slots used      3 of 3 on the fullest node",
+      ]
+  })
+}
+
+test "a refusal names the file and the first thing that's wrong, and prints nothing"
+    with scenarios {
+  loud = "echo 40 -9000001\n"
+  (survey, why) = each(
+    (
+      "# Too stiff\n\nmodel 0 39 0 79 101\nshot 0 80\n",
+      "line 3: the stiffness has to be a whole number from 1 to 100",
+    ),
+    (
+      "echo 10 0 5\nshot 0 40\nmodel 0 9 0 79 80\nreal 20 20 0 79 60\n",
+      "line 4: a survey can't have both real and echo lines",
+    ),
+    ("shot 0 40\n{loud}shot 0", "line 3: expected two numbers: STEP COLUMN"),
+    (loud, "there's no shot line"),
+    (
+      "shot 0 40\n{loud}",
+      "too loud: a pressure would go beyond 9,000,000 as the echoes are played back",
+    ),
+  )
+  with_tool(() => {
+    expect run_survey(survey, "--steps 3 {each("", "--trace", "--echoes")}")
+      == CommandResult { exit_code: 2, stderr: "backwave: mine.txt: {why}\n" }
+  })
+}
+
+test "a survey that can't be read is refused" with scenarios {
+  with_tool(() => {
+    result = run_command("--survey absent.txt {each("", "--echoes")}")
+    expect result.exit_code == 2 and result.stdout == "" and result.stderr.contains("absent.txt")
   })
 }

@@ -3,10 +3,10 @@ import ./snapshot { Scene, Snapshot }
 import ./survey { Survey }
 import ./wave { surface, width }
 
-// All that an image is made from.
+// All that an image is made from. Its copies share their parts, since the echoes can take 64 MB.
 pub type Recording {
   pub readonly model: Frozen<Scene>,
-  pub readonly echoes: List<List<Int>>,  // A row for each step from the first.
+  pub readonly echoes: Frozen<List<List<Int>>>,  // A row for each step from the first.
 }
   claim every row in @echoes { row.size == width }
 
@@ -30,7 +30,7 @@ pub fn Recording.new(survey: Survey, steps: Size) -> Recording {
     :given(traces) => List.filled_by(steps, at => traces.map(trace => Int(trace.get(at) else 0)))
   }
 
-  Recording { model: survey.model, echoes }
+  Recording { model: survey.model, echoes: Frozen.of(echoes) }
 }
 
 // The real rock's surface pressures less the model's, after each step.
