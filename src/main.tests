@@ -2,7 +2,9 @@
 import codec
 import sha256
 import server/scenarios { CommandResult, run_command, write_file }
+import ./backward { uninterrupted_image }
 import ./recording { built_in_recording }
+import ./wave { Stiffness }
 
 fn with_tool(scene: fn()) { scenarios.run(main, autostart: false, scene) }
 
@@ -367,5 +369,102 @@ test "a survey that can't be read is refused" with scenarios {
   with_tool(() => {
     result = run_command("--survey absent.txt {each("", "--echoes")}")
     expect result.exit_code == 2 and result.stdout == "" and result.stderr.contains("absent.txt")
+  })
+}
+
+type Few = Int where 1 <= it <= 4
+type Brief = Int where 1 <= it <= 24
+type Sixteenths = Int where 0 <= it <= 16
+type Offset = Int where 0 <= it <= 6
+
+// A rectangle near the shots, so that a short run feels it.
+data Blot { row: Offset, column: Offset, size: Offset, stiffness: Stiffness }
+
+fn Blot.line(self, kind: Str) -> Text {
+  (top, left) = (6 + @row, 36 + @column)
+  "{kind} {top} {top + @size} {left} {left + @size} {@stiffness}\n"
+}
+
+// With no real rock, it gives the echoes.
+data DrawnSurvey {
+  model: [Blot; 2],
+  shots: [(Brief, Offset); 3],
+  real: Blot?,
+  traces: [List<i16>; 2],
+}
+
+fn DrawnSurvey.model_and_shots(self) -> Text {
+  var text = "shot 0 40\n"
+  for blot in @model { text.add(blot.line("model")) }
+  for (step, column) in @shots { text.add("shot {step} {37 + column}\n") }
+  text
+}
+
+fn DrawnSurvey.text(self) -> Text {
+  if @real is some(blot) { return blot.line("real") + @model_and_shots() }
+  var text = @model_and_shots()
+  for at, trace in @traces {
+    text.add("echo {39 + at} 5 -900 {trace.map(echo => "{echo}").join(" ")}\n")
+  }
+
+  text
+}
+
+fn image_in(result: CommandResult) -> List<Int> {
+  expect result.exit_code == 0
+  rows = result.stdout.lines().filter(line => line.words().count() == 80)
+  rows.flat_map(row => row.words().filter_map(word => word.to_int()))
+}
+
+fn all_but_the_image(result: CommandResult) -> Text {
+  result.stdout.lines()
+    .filter(line => line.words().count() != 80 and not line.starts_with("checksum"))
+    .join("\n")
+}
+
+test "whatever goes wrong, a survey gives its uninterrupted image and changes no other line" (
+  drawn: DrawnSurvey,
+  steps: Brief,
+  nodes: Few,
+  slots: Few,
+  latency: Few,
+  seed: u16,
+  crash: (Sixteenths, Sixteenths),
+  stall: (Sixteenths, Sixteenths),
+  loss: Sixteenths,
+) with scenarios {
+  options = "--steps {steps} --nodes {nodes + 1} --slots {slots} --latency {latency.pow(3)} "
+    + "--seed {seed} --crash 1@{crash.0 * 40}+{crash.1 * 20} --loss {loss * 3} "
+    + "--stall {nodes}@{stall.0 * 40}+{stall.1 * 40} --trace --numbers"
+  expected = uninterrupted_image(Recording(survey_file.parse(drawn.text()), steps))
+  with_tool(() => {
+    result = run_survey(drawn.text(), options)
+    expect image_in(result) == expected
+    expect all_but_the_image(result) == all_but_the_image(run_command(options))
+  })
+}
+
+test "what --echoes prints gives the same image in place of the real or echo lines" (
+  drawn: DrawnSurvey,
+  steps: Brief,
+) with scenarios {
+  with_tool(() => {
+    options = "--steps {steps} --nodes 1 --numbers"
+    echoes = run_survey(drawn.text(), "{options} --echoes").stdout
+    expect image_in(run_survey(drawn.model_and_shots() + echoes, options))
+      == image_in(run_survey(drawn.text(), options))
+  })
+}
+
+test "the built-in echoes give the built-in image" with scenarios {
+  with_tool(() => {
+    echoes = run_command("--steps 50 --echoes").stdout
+    expect run_survey("shot 0 40\n" + echoes, "--steps 50") == run_command("--steps 50")
+  })
+}
+
+test "a survey with no echoes has a blank image" with scenarios {
+  with_tool(() => {
+    expect image_in(run_survey("shot 0 40", "--steps 30 --numbers")) == List.filled(3200, 0)
   })
 }
