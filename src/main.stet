@@ -1,6 +1,6 @@
 import cli
 import io
-import ./loudness { TooLoud }
+import ./loudness { TooLoud, is_quiet, is_quiet_played_back }
 import ./network { Faults, Percent }
 import ./outage { Outage }
 import ./recording { Recording }
@@ -20,9 +20,9 @@ type SlotsPerNode = Int
 // Runs a wave model forward on simulated nodes, visits its steps from last to first, and prints the
 // image of the rock.
 data Options {
-  survey: cli.File?,  // image the rock, shots and echoes in this file, and not the built-in ones
+  survey: cli.File?,       // take the rock, shots and echoes from this file (see README.md)
   steps: StepCount = 600,  // how many steps the wave takes
-  nodes: NodeCount = 5,  // how many nodes there are, including the imager, node 0
+  nodes: NodeCount = 5,    // how many nodes there are, including the imager, node 0
   // how many snapshots each node can hold, with --nodes times --slots at most 20000
   slots: SlotsPerNode = 6,
   latency: Count = 1,  // a message takes from N to 2N milliseconds
@@ -43,7 +43,9 @@ data Options {
     stalls.all(stall => stall.node < nodes), "--stall needs a node, from 0 to one less than --nodes"
 
 Options is cli.Cli {
-  crashes as "--crash NODE@START[+LENGTH]", stalls as "--stall NODE@START[+LENGTH]"
+  survey as "--survey FILE",
+  crashes as "--crash NODE@START[+LENGTH]",
+  stalls as "--stall NODE@START[+LENGTH]"
 }
 
 fn Options.setup(self) -> Setup {
@@ -59,6 +61,10 @@ fn Options.setup(self) -> Setup {
 }
 
 fn read_survey(file: cli.File, steps: Size) -> Recording {
+  claim if succeeds {
+    is_quiet(result.model, steps) and is_quiet_played_back(result)
+  }
+
   survey = survey_file.parse(io.read(file.path()))
   loudness.record_if_quiet(survey, steps)
 }
@@ -73,6 +79,8 @@ fn run(options: Options, recording: Recording, print: fn([u8]) fails io.Error) u
   claim before simulation.run(given, _, _) {
     given.slots == options.slots and given.steps == options.steps
   }
+
+  claim before simulation.run(_, given, _) { given == recording }
 
   // No work starts on a size that's over the limits.
   claim before simulation.run(given, _, _) {
@@ -96,6 +104,9 @@ fn run(options: Options, recording: Recording, print: fn([u8]) fails io.Error) u
 }
 
 fn main() -> u8 {
+  // A survey is refused before anything is printed.
+  claim if read_survey failed _ { result == 2 and io.with_stdout never called }
+
   options = cli.read<Options>("backwave") catch e { return cli.report(e) }
   recording = if options.survey is some(file) {
     read_survey(file, options.steps) catch e {

@@ -33,6 +33,8 @@ pub table Contrast | sign: Int {
 
 // Draws the reflectors. Echoes fade with depth, so deeper rows are amplified, as is usual.
 pub fn picture(image: Cells, contrast: Contrast = :softer) -> Text {
+  claim never panics
+
   rows = List.filled_by(end_row - first_row, at => strengths(image, first_row + at, contrast))
   strongest = rows.flat_map(row => row).max() else panic("the picture has cells")
   edge = "+" + "-".repeat(width - 2 * margin) + "+\n"
