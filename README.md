@@ -37,6 +37,7 @@ This crashes node 2 at 8,000 ms of simulated time, and stalls what node 3 sends 
 
 | Option | Meaning |
 |-|-|
+| `--survey FILE` | Image your own rock, shots and echoes, as described below |
 | `--steps`, `--nodes`, `--slots` | 600 steps on 5 nodes with 6 slots each, by default |
 | `--crash NODE@START[+LENGTH]` | Crash a helper, and restart it empty after LENGTH ms. Repeatable |
 | `--stall NODE@START[+LENGTH]` | Hold up the snapshots that a node sends, for LENGTH ms or for good. Repeatable |
@@ -47,7 +48,8 @@ This crashes node 2 at 8,000 ms of simulated time, and stalls what node 3 sends 
 | `--echoes` | Print only the echoes, a line for each column, whatever other output is asked for |
 
 `--steps` can be up to 100000, `--nodes` up to 1000, and `--nodes` times `--slots` up to 20000. It
-exits with 2 for a larger size or a wrong option, and 3 if its output couldn't be written.
+exits with 2 for a larger size, a wrong option or a refused survey, and 3 if its output couldn't be
+written.
 
 Some runs within those limits still take very long on a real clock, since every simulated
 millisecond is played on every node. 100,000 steps take about 20 s and 75 MB by default, but:
@@ -57,6 +59,61 @@ millisecond is played on every node. 100,000 steps take about 20 s and 75 MB by 
 - **Many slots in use:** 20,000 steps with a slot for each take about a minute and 1.1 GB.
 - **Many nodes:** `--nodes 1000 --slots 20` takes about two minutes with `--steps 5000` or with
   `--loss 40`, and far longer with more steps.
+
+## Your own survey
+
+`--survey FILE` replaces the built-in rock, shots and echoes. Save this as sill.txt:
+
+    # A hard sill, under rock that stiffens with depth
+    model 0 39 0 79 78
+    model 0 18 0 79 74
+    model 0 13 0 79 70
+    real 24 24 20 59 100
+    shot 0 20
+    shot 120 60
+    shot 240 40
+    shot 360 30
+    shot 480 50
+
+The sill is harder than the model, so draw it with `--harder`. Without that, it's a blank between
+two false layers.
+
+    tmp/main --survey sill.txt --harder
+
+The checksum is 97eeecb537d2ce7f, and the picture shows the sill:
+
+    |            :--=+++++***##%@@@%%@%%@@@%%#***+++++=-:            |
+
+To add noise or drop receivers, put the echoes in place of the `real` line, and edit them. Unedited,
+they give the same image.
+
+    grep -v '^real' sill.txt > field.txt
+    tmp/main --survey sill.txt --echoes >> field.txt
+    tmp/main --survey field.txt --harder
+
+Spaces or tabs separate words, and Windows line ends are fine. Blank lines, and those whose first
+word starts with `#`, are skipped. Numbers are whole. Rows are 0 to 39 and columns 0 to 79, as in
+`--numbers`. These lines can come in any order:
+
+| Line | Meaning |
+|-|-|
+| `model TOP BOTTOM LEFT RIGHT STIFFNESS` | Paint a rectangle, edges included, of the rock that you assume. Stiffness is 1 to 100, and 96 where unpainted. Later lines paint over earlier ones. The nodes' wave and the played-back echoes both travel through this model |
+| `real TOP BOTTOM LEFT RIGHT STIFFNESS` | Paint over a copy of the finished model. The echoes are then this rock's surface pressures less the model's |
+| `shot STEP COLUMN` | Fire the wavelet at the surface, row 8, starting on the way from STEP (0 to 99999) to the next. Overlapping shots add up |
+| `echo COLUMN V1 V2 …` | What was recorded there after step 1, step 2 and so on: one or more values, from -999999999 to 999999999. Whatever isn't given is 0 |
+
+Shots and echoes beyond `--steps` go unused, so a short run is a preview. A survey is refused, with
+exit code 2 and nothing on standard output, for the first of these that applies:
+
+1. The file can't be read.
+2. A line is wrong, and the first such is named. That includes reversed edges, a second `echo` for a
+   column, and mixing `real` with `echo`.
+3. There's no `shot` line.
+4. It's too loud: within `--steps`, some cell's pressure would go beyond 9,000,000 either way, in
+   the model, in the real rock, or as any echo is played back.
+
+100,000 steps with 1,000 shots and all 80 echoes in full take about a quarter longer than the
+built-in survey does, and about 165 MB.
 
 ## The deadline
 
@@ -97,6 +154,12 @@ Node 0, the *imager*, runs the backward pass. The others are its *helpers*.
 - **The image.** The backward pass consumes each step exactly once, in descending order. Every
   snapshot has the integers that the wave formula gives for its step, so a run that finishes has
   exactly the image of an uninterrupted run.
+- **The survey.** That image is made from the survey's model, shots and echoes, where overlapping
+  shots add up, and echoes are as given or else the real rock's pressures less the model's. Reading
+  those from the file, finding its wrong lines and painting the rock are only tested.
+- **Too loud.** A survey that has been read is refused if, and only if, a pressure would go beyond
+  9,000,000. Otherwise every cell of its image fits in 64 bits, and any image can be drawn. A
+  refusal exits with 2 before the report starts. The built-in survey isn't checked for loudness.
 - **The slots.** No node ever fills more slots than `--slots` gives it, even after a restart. The
   plan never orders more than that, and a node that follows such orders takes on every step in them.
 - **The cheapest source.** Whenever a node starts a stretch, or starts one over, neither the wave at
@@ -122,7 +185,7 @@ Node 0, the *imager*, runs the backward pass. The others are its *helpers*.
   number of steps. The total time is the forward pass, the waiting and 20 ms for each step. Where
   the forward pass ends and the waiting begins is only tested.
 
-The compiler also checks that the report can't depend on anything but the options.
+The compiler also checks that the report can't depend on anything but the options and the survey.
 
 **Only tested,** besides the above:
 - Runs finish under generated crashes, stalls and lost messages, even with the deadline taken away.
@@ -131,6 +194,9 @@ The compiler also checks that the report can't depend on anything but the option
 - Giving up is reported once, and no helper or helper's snapshot appears in the report after it.
 - A lone imager repeats the fewest steps possible, and helpers take away most of the waiting.
 - The formula behaves as a wave, and its image is brightest on the layers.
+- A survey changes no line of the report but the image and its checksum, and `--harder` only the
+  picture.
+- What `--echoes` prints gives the same image when it's read back.
 - The network's delays and faults, and the time that a forward step takes.
 - That the options are read correctly and the results are printed as they are.
 
