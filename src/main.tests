@@ -387,6 +387,7 @@ fn Blot.line(self, kind: Str) -> Text {
 
 // With no real rock, it gives the echoes.
 data DrawnSurvey {
+  volume: Offset,
   model: [Blot; 2],
   shots: [(Brief, Offset); 3],
   real: Blot?,
@@ -394,7 +395,7 @@ data DrawnSurvey {
 }
 
 fn DrawnSurvey.model_and_shots(self) -> Text {
-  var text = "shot 0 40\n"
+  var text = "shot 0 40\n".repeat(1 << @volume)
   for blot in @model { text.add(blot.line("model")) }
   for (step, column) in @shots { text.add("shot {step} {37 + column}\n") }
   text
@@ -422,7 +423,24 @@ fn all_but_the_image(result: CommandResult) -> Text {
     .join("\n")
 }
 
-test "whatever goes wrong, a survey gives its uninterrupted image and changes no other line" (
+// Many shots at once, or soft rock around one, can make even a small survey too loud.
+fn expected_refusal(survey: Str, steps: Size) -> CommandResult? {
+  _ = loudness.record_if_quiet(survey_file.parse(survey), steps) catch TooLoud(why) {
+    return CommandResult { exit_code: 2, stderr: "backwave: mine.txt: {why}\n" }
+  }
+
+  none
+}
+
+test "a few shots into very soft rock are too loud once their echoes have built up" with scenarios {
+  survey = "real 6 8 36 38 2\nmodel 8 9 36 37 1\nshot 0 40\n" + "shot 1 37\n".repeat(3)
+  with_tool(() => {
+    expect run_survey(survey, "--steps 13").exit_code == 0
+    expect run_survey(survey, "--steps 14").stderr.ends_with("as the echoes are played back\n")
+  })
+}
+
+test "a survey is refused, or gives its uninterrupted image and changes no other line" (
   drawn: DrawnSurvey,
   steps: Brief,
   nodes: Few,
@@ -439,6 +457,11 @@ test "whatever goes wrong, a survey gives its uninterrupted image and changes no
   expected = uninterrupted_image(Recording(survey_file.parse(drawn.text()), steps))
   with_tool(() => {
     result = run_survey(drawn.text(), options)
+    if expected_refusal(drawn.text(), steps) is some(refused) {
+      expect result == refused
+      return
+    }
+
     expect image_in(result) == expected
     expect all_but_the_image(result) == all_but_the_image(run_command(options))
   })
@@ -450,8 +473,13 @@ test "what --echoes prints gives the same image in place of the real or echo lin
 ) with scenarios {
   with_tool(() => {
     options = "--steps {steps} --nodes 1 --numbers"
-    echoes = run_survey(drawn.text(), "{options} --echoes").stdout
-    expect image_in(run_survey(drawn.model_and_shots() + echoes, options))
+    printed = run_survey(drawn.text(), "{options} --echoes")
+    if expected_refusal(drawn.text(), steps) is some(refused) {
+      expect printed == refused
+      return
+    }
+
+    expect image_in(run_survey(drawn.model_and_shots() + printed.stdout, options))
       == image_in(run_survey(drawn.text(), options))
   })
 }
