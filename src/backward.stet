@@ -26,12 +26,8 @@ pub spec fn exact_image(recording: Recording, used: Int, cell: Int) -> Int {
   decreases used
 
   if used <= 0 { return 0 }
-  exact_image(recording, used - 1, cell)
-    + pressure(recording.model, recording.steps() - used + 1, cell) * played_back(
-      recording,
-      used - 1,
-      cell,
-    )
+  forward = pressure(recording.model, recording.steps() - used + 1, cell)
+  exact_image(recording, used - 1, cell) + forward * played_back(recording, used - 1, cell)
 }
 
 pub type BackwardPass {

@@ -15,19 +15,10 @@ pub spec fn pressure(scene: Scene, step: Int, cell: Int) -> Int {
     + pressure(scene, last, cell + 1)
     + pressure(scene, last, cell - width)
     + pressure(scene, last, cell + width)
-  pushed = if surface <= cell < surface + width {
-    total_push(scene.shots.all, last, cell - surface)
-  } else {
-    0
-  }
-
-  wave.next_pressure(
-    scene.rock,
-    cell,
-    pressure(scene, last, cell),
-    pressure(scene, step - 2, cell),
-    around,
-  ) + pushed
+  (now, before) = (pressure(scene, last, cell), pressure(scene, step - 2, cell))
+  is_surface = surface <= cell < surface + width
+  pushed = if is_surface { total_push(scene.shots.all, last, cell - surface) } else { 0 }
+  wave.next_pressure(scene.rock, cell, now, before, around) + pushed
 }
 
 // The whole state of the calculation after some step. Every node knows the scene, so it's shared.
