@@ -1,7 +1,10 @@
 # Notes
 
 ## Open questions about the spec
-None.
+- What should `--echoes` print for a survey with a `raw` line? That line stays when the `real` or
+  `echo` lines are replaced, so to keep rule 11 it prints raw recordings, and not what's played back.
+- May the refusal of an unknown line name `raw`? It still says "it has to start with model, real,
+  shot or echo", since a survey without a `raw` line has to give the same output as it always has.
 
 ## Rules that must always hold
 1. The backward pass uses every step exactly once, from the last to the first.
@@ -21,9 +24,13 @@ None.
 10. A survey is either refused before anything is printed, or gives exactly its uninterrupted image,
     whatever crashes, stalls or is lost.
 11. Putting what `--echoes` prints in place of a survey's `real` or `echo` lines gives the same
-    image, at the same `--steps`.
+    image, at the same `--steps`. That goes for a survey with a `raw` line too.
 12. A survey changes only the image and its checksum. Every other line of the report, with `--trace`
     too, is as without it.
+13. Raw recordings of a rock, at every column and for every step, give exactly the image that `real`
+    lines for that rock give.
+14. With a `raw` line, each given value is played back less the model's surface pressure there and
+    then. Nothing is played back where no value is given.
 
 ## Other rules
 - A forward step takes 10 ms on any node, and consuming one takes 20. A node does one at a time.
@@ -37,8 +44,8 @@ None.
 - A stretch can start from a snapshot that its node has just been told to free, and then takes over
   that slot.
 - Repeated steps are all the forward steps that any node computed, less `--steps`. They include
-  work that a crash or a new plan threw away, and leave out recording the echoes and checking
-  their loudness.
+  work that a crash or a new plan threw away, and leave out recording the echoes, taking the
+  shots' own sound out of them and checking their loudness.
 - The forward pass lasts until the imager has the last step. Waiting is any later time in which it
   doesn't have the next one, even if it's computing that itself.
 - Nodes repeat themselves at a heartbeat of 4 × latency + 20 ms. After six, a silent helper counts as
