@@ -1,6 +1,6 @@
 // Stands in for the work in the field, which happens before any node starts.
 import ./snapshot { Scene, Snapshot }
-import ./survey { Survey }
+import ./survey { Survey, Traces }
 import ./wave { surface, width }
 
 // All that an image is made from. Its copies share their parts, since the echoes can take 64 MB.
@@ -27,6 +27,7 @@ pub fn Recording.new(survey: Survey, steps: Size) -> Recording {
 
   echoes: List<List<Int>> = match survey.echoes {
     :simulated(real) => differences(real, survey.model, steps)
+    :given(traces) if survey.is_raw => without_own_sound(traces, survey.model, steps)
     :given(traces) => List.filled_by(steps, at => traces.map(trace => Int(trace.get(at) else 0)))
   }
 
@@ -44,6 +45,20 @@ fn differences(real: Frozen<Scene>, model: Frozen<Scene>, steps: Size) -> List<L
     modeled.advance()
     echoes.push(List.filled_by(width, column => {
       heard.wave.now[surface + column] - modeled.wave.now[surface + column]
+    }))
+  }
+
+  echoes
+}
+
+// Each value less the model's surface pressure. Where no receiver was listening, there's no echo.
+fn without_own_sound(traces: Traces, model: Frozen<Scene>, steps: Size) -> List<List<Int>> {
+  var modeled = Snapshot.at_rest(model), echoes = List<List<Int>>()
+  for done in 0..steps {
+    modeled.advance()
+    echoes.push(List.filled_by(width, column => {
+      heard = traces[column].get(done) else return 0
+      heard - modeled.wave.now[surface + column]
     }))
   }
 

@@ -11,7 +11,11 @@ pub type Traces = List<List<Echo>> where it.size == width
 
 pub type Echoes = simulated(real: Frozen<Scene>) | given(Traces)
 
-pub data Survey { model: Frozen<Scene>, echoes: Echoes }
+pub data Survey {
+  model: Frozen<Scene>,
+  echoes: Echoes,
+  is_raw: Bool = false,  // Its traces have the shots' own sound in them.
+}
 
 // Its echoes come from firing the same shots into the real rock.
 pub fn Survey.simulated(model: Rock, real: Rock, shots: Shots) -> Survey {
@@ -26,7 +30,11 @@ pub spec fn Survey.echo(self, step: Int, column: Int) -> Int {
   match @echoes {
     :simulated(real) =>
       pressure(real, step, surface + column) - pressure(@model, step, surface + column)
-    :given(traces) => if traces.get(column) is some(trace) { trace.get(step - 1) else 0 } else { 0 }
+    :given(traces) => if traces.get(column) is some(trace) and trace.get(step - 1) is some(value) {
+      if @is_raw { value - pressure(@model, step, surface + column) } else { value }
+    } else {
+      0
+    }
   }
 }
 
