@@ -74,5 +74,7 @@
   `shot` line. They can't make a survey too loud.
 - Step 1's echoes are played back last. They add nothing to the image, but can be too loud.
 - A survey with no `real` or `echo` line has no echoes, so its image is blank.
+- With a `raw` line, `--echoes` fills in the shots' own sound wherever no value was given, so that
+  nothing is played back there. With no `real` or `echo` line, it prints just that sound.
 - Rows 0 and 39 can be painted, but their pressure is always 0, so that changes nothing.
 - A wrong option is refused before the survey is read.

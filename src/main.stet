@@ -88,7 +88,8 @@ fn run(options: Options, recording: Recording, print: fn([u8]) fails io.Error) u
   }
 
   if options.echoes {
-    for column in 0..width { print(report.echo_line(recording, column)) }
+    rows = recording.as_written()
+    for column in 0..width { print(report.echo_line(rows, column)) }
     return
   }
 

@@ -7,6 +7,7 @@ import ./wave { surface, width }
 pub type Recording {
   pub readonly model: Frozen<Scene>,
   pub readonly echoes: Frozen<List<List<Int>>>,  // A row for each step from the first.
+  is_raw: Bool,  // Its survey writes them with the shots' own sound, which `echoes` never has.
 }
   claim every row in @echoes { row.size == width }
 
@@ -14,6 +15,7 @@ pub fn Recording.steps(self) -> Size { @echoes.size }
 
 pub spec fn Recording.is_of(self, survey: Survey, steps: Int) -> Bool {
   @model == survey.model
+    and @is_raw == survey.is_raw
     and @echoes.size == steps
     and every at, row in @echoes { is_echo_of(survey, at + 1, row) }
 }
@@ -31,7 +33,19 @@ pub fn Recording.new(survey: Survey, steps: Size) -> Recording {
     :given(traces) => List.filled_by(steps, at => traces.map(trace => Int(trace.get(at) else 0)))
   }
 
-  Recording { model: survey.model, echoes: Frozen.of(echoes) }
+  Recording { model: survey.model, echoes: Frozen.of(echoes), is_raw: survey.is_raw }
+}
+
+// The echoes as its survey has to give them, for them to be played back as they are now.
+pub fn Recording.as_written(self) -> Frozen<List<List<Int>>> {
+  if not @is_raw { return @echoes }
+  var modeled = Snapshot.at_rest(@model), heard = List<List<Int>>()
+  for row in @echoes {
+    modeled.advance()
+    heard.push(List.filled_by(width, column => row[column] + modeled.wave.now[surface + column]))
+  }
+
+  Frozen.of(heard)
 }
 
 // The real rock's surface pressures less the model's, after each step.

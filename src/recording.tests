@@ -24,3 +24,9 @@ test "the shot's own sound is taken out of each raw value, even a 0, and nowhere
   expect echoes.map(row => (row[40], row[41])) == [(0, 5), (750, 37), (3635, 0)]
   expect echoes.all(row => row.count(echo => echo != 0) <= 2 and row[39] == 0)
 }
+
+test "a raw survey's echoes are written as given, and as the shot's own sound where none was" {
+  rows = Recording(raw_survey(), 3).as_written()
+  expect rows.map(row => (row[39], row[40], row[41]))
+    == [(0, -100, 5), (-37, 0, 0), (-299, 7, -299)]
+}

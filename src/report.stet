@@ -2,7 +2,6 @@
 import codec
 import sha256
 import ./messages { Event, Respacing }
-import ./recording { Recording }
 import ./simulation { Outcome, Setup }
 import ./sources { NodeId, Source }
 import ./timing { Ms }
@@ -59,9 +58,9 @@ fn strengths(image: Cells, row: Size, contrast: Contrast) -> List<i128> {
 }
 
 // A column's echoes, as a survey gives them.
-pub fn echo_line(recording: Recording, column: Column) -> Text {
+pub fn echo_line(rows: [List<Int>], column: Column) -> Text {
   var text = "echo {column}"
-  for row in recording.echoes { text.add(" {row[column]}") }
+  for row in rows { text.add(" {row[column]}") }
   text + "\n"
 }
 
