@@ -45,7 +45,7 @@ This crashes node 2 at 8,000 ms of simulated time, and stalls what node 3 sends 
 | `--trace` | Print each stretch's source, and each step as it's consumed |
 | `--numbers` | Print the image's integers in place of the picture |
 | `--harder` | Draw the picture from the negated integers, to show layers that are harder than the model |
-| `--echoes` | Print only the echoes, a line for each column, whatever other output is asked for |
+| `--echoes` | Print only the echoes, a line for each column, whatever other output is asked for. They're raw recordings if the survey has a `raw` line |
 
 `--steps` can be up to 100000, `--nodes` up to 1000, and `--nodes` times `--slots` up to 20000. It
 exits with 2 for a larger size, a wrong option or a refused survey, and 3 if its output couldn't be
@@ -91,6 +91,15 @@ they give the same image.
     tmp/main --survey sill.txt --echoes >> field.txt
     tmp/main --survey field.txt --harder
 
+A receiver in the field also hears the shots' own sound, far louder than the layers. To have that
+taken out of your `echo` lines, add the line `raw`. `--echoes` then prints raw recordings too, so
+this gives the same image again:
+
+    echo raw >> sill.txt
+    grep -v '^real' sill.txt > field.txt
+    tmp/main --survey sill.txt --echoes >> field.txt
+    tmp/main --survey field.txt --harder
+
 Spaces or tabs separate words, and Windows line ends are fine. Blank lines, and those whose first
 word starts with `#`, are skipped. Numbers are whole. Rows are 0 to 39 and columns 0 to 79, as in
 `--numbers`. These lines can come in any order:
@@ -100,7 +109,8 @@ word starts with `#`, are skipped. Numbers are whole. Rows are 0 to 39 and colum
 | `model TOP BOTTOM LEFT RIGHT STIFFNESS` | Paint a rectangle, edges included, of the rock that you assume. Stiffness is 1 to 100, and 96 where unpainted. Later lines paint over earlier ones. The nodes' wave and the played-back echoes both travel through this model |
 | `real TOP BOTTOM LEFT RIGHT STIFFNESS` | Paint over a copy of the finished model. The echoes are then this rock's surface pressures less the model's |
 | `shot STEP COLUMN` | Fire the wavelet at the surface, row 8, starting on the way from STEP (0 to 99999) to the next. Overlapping shots add up |
-| `echo COLUMN V1 V2 …` | What was recorded there after step 1, step 2 and so on: one or more values, from -999999999 to 999999999. Whatever isn't given is 0 |
+| `echo COLUMN V1 V2 …` | What was recorded there after step 1, step 2 and so on: one or more values, from -999999999 to 999999999. Nothing is played back where no value is given |
+| `raw` | The values on all the `echo` lines are raw recordings, with the shots' own sound still in them. Each one, even a 0, is played back less the model's surface pressure at that column after that step. With `real` lines or no echoes, it doesn't change the image |
 
 Shots and echoes beyond `--steps` go unused, so a short run is a preview. A survey is refused, with
 exit code 2 and nothing on standard output, for the first of these that applies:
@@ -110,7 +120,8 @@ exit code 2 and nothing on standard output, for the first of these that applies:
    column, and mixing `real` with `echo`.
 3. There's no `shot` line.
 4. It's too loud: within `--steps`, some cell's pressure would go beyond 9,000,000 either way, in
-   the model, in the real rock, or as any echo is played back.
+   the model, in the real rock, or as any echo is played back. For raw recordings, that's after
+   the shots' own sound is taken out.
 
 100,000 steps with 1,000 shots and all 80 echoes in full take about a quarter longer than the
 built-in survey does, and about 165 MB.

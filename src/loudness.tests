@@ -12,6 +12,12 @@ test "a pressure of 9,000,000 either way is allowed, even in the last echo that'
   expect refusal("shot 0 40\necho 40 {sign}9000001", 3) == :playback
 }
 
+test "raw values are too loud by what's played back, and not as they're written" {
+  // The shot's own sound is -100.
+  expect refusal("raw\nshot 0 40\necho 40 {each(8_999_900, -9_000_100)}", 1) is none
+  expect refusal("raw\nshot 0 40\necho 40 {each(8_999_901, 9_000_000, -9_000_101)}", 1) == :playback
+}
+
 test "echoes that are each allowed can add up to too much" {
   expect refusal("shot 0 40\necho 40 7000000 7000000", 1) is none
   expect refusal("shot 0 40\necho 40 7000000 7000000", 2) == :playback
@@ -25,7 +31,7 @@ test "echoes are played back through the model" {
 
 test "shots that add up to too much are refused, even if the echoes are given" {
   // Each shot's first step adds -100.
-  echoes = each("", "echo 0 0", "real 20 20 0 79 60")
+  echoes = each("", "echo 0 0", "raw\necho 40 -9000000", "real 20 20 0 79 60")
   expect refusal("shot 0 40\n".repeat(90_000) + echoes, 1) is none
   expect refusal("shot 0 40\n".repeat(90_001) + echoes, 1) == :model
 }

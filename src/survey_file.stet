@@ -18,6 +18,7 @@ pub table Mistake  | text: LogLine {
   patch_words      | "expected five numbers: TOP BOTTOM LEFT RIGHT STIFFNESS"
   shot_words       | "expected two numbers: STEP COLUMN"
   echo_words       | "expected a column and one or more values"
+  raw_words        | "expected nothing after raw"
   row              | "a row has to be a whole number from 0 to 39"
   column           | "a column has to be a whole number from 0 to 79"
   stiffness        | "the stiffness has to be a whole number from 1 to 100"
@@ -46,6 +47,7 @@ type Draft {
   real: List<Patch> = [],
   shots: List<Shot> = [],
   traces: Map<Column, List<Echo>> = Map(),
+  is_raw: Bool = false,
 }
 
 pub fn parse(contents: [u8]) -> Survey {
@@ -67,6 +69,8 @@ fn Draft.add(edit self, line: [u8]) {
     "real" => @real.push(read_patch(words[1..]))
     "shot" => @shots.push(read_shot(words[1..]))
     "echo" => @add_trace(words[1..])
+    "raw" if words.size > 1 => fail Mistake.raw_words
+    "raw" => @is_raw = true
     else => fail Mistake.unknown_kind
   }
 
@@ -84,10 +88,14 @@ fn Draft.add_trace(edit self, words: [[u8]]) {
 fn Draft.survey(self) -> Survey {
   model = painted(unpainted(), @model)
   shots = Shots(@shots)
-  if not @real.is_empty() { return Survey.simulated(model, painted(model, @real), shots) }
+  if not @real.is_empty() {
+    return Survey { ..Survey.simulated(model, painted(model, @real), shots), is_raw: @is_raw }
+  }
+
   Survey {
     model: Frozen.of(Scene { rock: model, shots }),
     echoes: :given(List.filled_by(width, column => @traces.get(column) else [])),
+    is_raw: @is_raw,
   }
 }
 

@@ -46,6 +46,14 @@ test "the ends of each range are allowed" {
     and traces[79] == [-999_999_999, 999_999_999]
 }
 
+test "a raw line can come anywhere, and more than once" {
+  echoes = each("", "echo 3 1 2\n", "real 20 20 0 79 60\n")
+  plain = parse("# raw\nshot 1 2\n{echoes}")
+  text =
+    each("raw\nshot 1 2\n{echoes}", "shot 1 2\n{echoes}\traw \r\n", "raw\n{echoes}raw\nshot 1 2")
+  expect not plain.is_raw and parse(text) == Survey { ..plain, is_raw: true }
+}
+
 const wrong_lines: List<(Text, Mistake)> = [
   ("Shot 0 40", :unknown_kind),
   ("shot\u{c}0 40", :unknown_kind),
@@ -55,6 +63,9 @@ const wrong_lines: List<(Text, Mistake)> = [
   ("shot 0 40 # the first", :shot_words),
   ("echo", :echo_words),
   ("echo 5", :echo_words),
+  ("Raw", :unknown_kind),
+  ("raw raw", :raw_words),
+  ("raw # from the field", :raw_words),
   ("model -1 0 0 0 1", :row),
   ("real 0 40 0 0 1", :row),
   ("model 0 0 -1 0 1", :column),
@@ -89,5 +100,7 @@ test "a line that clashes with an earlier one is refused" {
 }
 
 test "a survey needs a shot" {
-  expect parse(each("", "# shot 0 40", "echo 0 1\nmodel 0 0 0 0 1")) fails FormatError.no_shot
+  expect parse(
+    each("", "raw", "# shot 0 40", "echo 0 1\nmodel 0 0 0 0 1")
+  ) fails FormatError.no_shot
 }

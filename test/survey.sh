@@ -41,6 +41,12 @@ grep -v '^real' sill.txt > field.txt
 "$PROGRAM" --survey sill.txt --echoes >> field.txt
 "$PROGRAM" --survey field.txt --harder | diff sill -
 
+# The same, from raw recordings.
+echo raw >> sill.txt
+grep -v '^real' sill.txt > field.txt
+"$PROGRAM" --survey sill.txt --echoes >> field.txt
+"$PROGRAM" --survey field.txt --harder | diff sill -
+
 # A folder can't be read.
 mkdir folder
 code=0
