@@ -4,7 +4,8 @@ import sha256
 import server/scenarios { CommandResult, run_command, write_file }
 import ./backward { uninterrupted_image }
 import ./recording { built_in_recording }
-import ./wave { Stiffness }
+import ./snapshot { Scene, Snapshot }
+import ./wave { Stiffness, surface }
 
 fn with_tool(scene: fn()) { scenarios.run(main, autostart: false, scene) }
 
@@ -393,18 +394,20 @@ data DrawnSurvey {
   shots: [(Brief, Offset); 3],
   real: Blot?,
   traces: [List<i16>; 2],
+  is_raw: Bool,
 }
 
-fn DrawnSurvey.model_and_shots(self) -> Text {
+fn DrawnSurvey.all_but_echoes(self) -> Text {
   var text = "shot 0 40\n".repeat(1 << @volume)
   for blot in @model { text.add(blot.line("model")) }
   for (step, column) in @shots { text.add("shot {step} {37 + column}\n") }
+  if @is_raw { text.add("raw\n") }
   text
 }
 
 fn DrawnSurvey.text(self) -> Text {
-  if @real is some(blot) { return blot.line("real") + @model_and_shots() }
-  var text = @model_and_shots()
+  if @real is some(blot) { return blot.line("real") + @all_but_echoes() }
+  var text = @all_but_echoes()
   for at, trace in @traces {
     text.add("echo {39 + at} 5 -900 {trace.map(echo => "{echo}").join(" ")}\n")
   }
@@ -480,7 +483,7 @@ test "what --echoes prints gives the same image in place of the real or echo lin
       return
     }
 
-    expect image_in(run_survey(drawn.model_and_shots() + printed.stdout, options))
+    expect image_in(run_survey(drawn.all_but_echoes() + printed.stdout, options))
       == image_in(run_survey(drawn.text(), options))
   })
 }
@@ -539,5 +542,35 @@ test "receivers that heard only the shot give a blank image, even if one stops e
   with_tool(() => {
     survey = "{two_layers}raw\n{heard.join("\n")}\nraw\n"
     expect image_in(run_survey(survey, "--steps 60 --numbers")) == List.filled(3200, 0)
+  })
+}
+
+// What a receiver at each column hears, straight from the wave.
+fn heard_in(real: Frozen<Scene>, steps: Size) -> Text {
+  var snapshot = Snapshot.at_rest(real), lines = List.filled_by(80, column => "echo {column}")
+  for _ in 0..steps {
+    snapshot.advance()
+    for column, edit line in lines { line.add(" {snapshot.wave.now[surface + column]}") }
+  }
+
+  lines.join("\n")
+}
+
+test "any rock gives the same result from its raw recordings as from its real line" (
+  drawn: DrawnSurvey,
+  blot: Blot,
+  steps: Brief,
+) with scenarios {
+  survey = drawn.all_but_echoes() + blot.line("real")
+  :simulated(real) = survey_file.parse(survey).echoes else panic("it has a real line")
+  recorded = drawn.all_but_echoes() + "raw\n" + heard_in(real, steps)
+  with_tool(() => {
+    options = "--steps {steps} --nodes 1 --numbers"
+    expected = run_survey(survey, options)
+
+    // Recordings don't say how loud it was below the surface, so only a real line is refused for
+    // it.
+    if expected.stderr.ends_with("in the real rock\n") { return }
+    expect run_survey(recorded, options) == expected
   })
 }
