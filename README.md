@@ -166,8 +166,13 @@ Node 0, the *imager*, runs the backward pass. The others are its *helpers*.
   snapshot has the integers that the wave formula gives for its step, so a run that finishes has
   exactly the image of an uninterrupted run.
 - **The survey.** That image is made from the survey's model, shots and echoes, where overlapping
-  shots add up, and echoes are as given or else the real rock's pressures less the model's. Reading
-  those from the file, finding its wrong lines and painting the rock are only tested.
+  shots add up. The echoes are as given, less the model's pressures if they're raw, and 0 where none
+  is given. Or else they're the real rock's pressures less the model's. Reading those and the `raw`
+  line from the file, finding its wrong lines and painting the rock are only tested.
+- **Raw recordings** of a rock, at every column and for every step, give exactly the image that the
+  rock itself gives, if neither survey is too loud.
+- **The values that `--echoes` works out** give the same image as a survey's echoes, with the same
+  model, shots and `raw` line or lack of one. Printing them and reading them back are only tested.
 - **Too loud.** A survey that has been read is refused if, and only if, a pressure would go beyond
   9,000,000. Otherwise every cell of its image fits in 64 bits, and any image can be drawn. A
   refusal exits with 2 before the report starts. The built-in survey isn't checked for loudness.

@@ -1,7 +1,10 @@
 // The backward pass. It plays the recorded echoes back into the rock, from the last step to the
 // first. Wherever they meet the forward wave of the same step, something must have reflected it.
+part proofs/backward
+
 import ./recording { Recording }
 import ./snapshot { Snapshot, pressure }
+import ./survey { Survey }
 import ./wave { Cells, Wave, cell_count, surface, width }
 
 // The pressure in a cell once the last `played` of the echoes have been played back.

@@ -1,5 +1,5 @@
 // Stands in for the work in the field, which happens before any node starts.
-import ./snapshot { Scene, Snapshot }
+import ./snapshot { Scene, Snapshot, pressure }
 import ./survey { Survey, Traces }
 import ./wave { surface, width }
 
@@ -7,7 +7,8 @@ import ./wave { surface, width }
 pub type Recording {
   pub readonly model: Frozen<Scene>,
   pub readonly echoes: Frozen<List<List<Int>>>,  // A row for each step from the first.
-  is_raw: Bool,  // Its survey writes them with the shots' own sound, which `echoes` never has.
+  // Its survey writes them with the shots' own sound, which `echoes` never has.
+  pub readonly is_raw: Bool,
 }
   claim every row in @echoes { row.size == width }
 
@@ -38,6 +39,14 @@ pub fn Recording.new(survey: Survey, steps: Size) -> Recording {
 
 // The echoes as its survey has to give them, for them to be played back as they are now.
 pub fn Recording.as_written(self) -> Frozen<List<List<Int>>> {
+  claim result.size == @steps() and every row in result { row.size == width }
+  claim every at, row in result {
+    every column in 0..width {
+      own_sound = if @is_raw { pressure(@model, at + 1, surface + column) } else { 0 }
+      row[column] - own_sound == @echoes[at][column]
+    }
+  }
+
   if not @is_raw { return @echoes }
   var modeled = Snapshot.at_rest(@model), heard = List<List<Int>>()
   for row in @echoes {

@@ -1,0 +1,55 @@
+part of backward
+
+// Raw recordings of a rock, at every column and for every step, give the image of its `real` lines.
+pub proof fn raw_gives_the_real_image(field: Survey, trial: Survey, a: Recording, b: Recording) {
+  require field.is_raw and field.model == trial.model
+  require a.is_of(field, a.steps()), b.is_of(trial, a.steps())
+  require field.echoes is :given(traces)
+    and trial.echoes is :simulated(real)
+    and every column in 0..width {
+      every at in 0..a.steps() {
+        traces[column].get(at) is some(heard) and heard == pressure(real, at + 1, surface + column)
+      }
+    }
+
+  claim has_same_image(a, b, a.steps())
+
+  same_echoes_give_the_same_image(a, b, a.steps())
+}
+
+// What `--echoes` prints gives the same image in place of the `real` or `echo` lines, raw or not.
+pub proof fn written_echoes_give_the_same_image(a: Recording, edited: Survey, b: Recording) {
+  require edited.model == a.model and edited.is_raw == a.is_raw
+  require b.is_of(edited, a.steps())
+  claim if gives_rows(edited, a.as_written()) { has_same_image(a, b, a.steps()) }
+
+  if gives_rows(edited, a.as_written()) { same_echoes_give_the_same_image(a, b, a.steps()) }
+}
+
+spec fn gives_rows(survey: Survey, rows: [List<Int>]) -> Bool {
+  survey.echoes is :given(traces) and every at, row in rows {
+    every column in 0..width {
+      traces[column].get(at) is some(value) and row.get(column) == Int(value)
+    }
+  }
+}
+
+spec fn has_same_image(a: Recording, b: Recording, used: Int) -> Bool {
+  every cell in 0..cell_count { exact_image(a, used, cell) == exact_image(b, used, cell) }
+}
+
+proof fn same_echoes_give_the_same_image(a: Recording, b: Recording, used: Int) {
+  require a.model == b.model and 0 <= used <= a.steps() == b.steps()
+  require every at in 0..a.steps() {
+    every column in 0..width { a.echoes[at][column] == b.echoes[at][column] }
+  }
+
+  decreases used
+  claim has_same_image(a, b, used)
+  claim every cell in 0..cell_count {
+    played_back(a, used, cell) == played_back(b, used, cell)
+      and played_back(a, used - 1, cell) == played_back(b, used - 1, cell)
+  }
+
+  if used > 0 { same_echoes_give_the_same_image(a, b, used - 1) }
+}
