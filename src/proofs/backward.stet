@@ -13,8 +13,6 @@ pub proof fn raw_gives_the_real_image(field: Survey, trial: Survey, a: Recording
     }
 
   claim has_same_image(a, b, a.steps())
-
-  same_echoes_give_the_same_image(a, b, a.steps())
 }
 
 // What `--echoes` prints gives the same image in place of the `real` or `echo` lines, raw or not.
@@ -22,8 +20,6 @@ pub proof fn written_echoes_give_the_same_image(a: Recording, edited: Survey, b:
   require edited.model == a.model and edited.is_raw == a.is_raw
   require b.is_of(edited, a.steps())
   claim if gives_rows(edited, a.as_written()) { has_same_image(a, b, a.steps()) }
-
-  if gives_rows(edited, a.as_written()) { same_echoes_give_the_same_image(a, b, a.steps()) }
 }
 
 spec fn gives_rows(survey: Survey, rows: [List<Int>]) -> Bool {
@@ -36,20 +32,4 @@ spec fn gives_rows(survey: Survey, rows: [List<Int>]) -> Bool {
 
 spec fn has_same_image(a: Recording, b: Recording, used: Int) -> Bool {
   every cell in 0..cell_count { exact_image(a, used, cell) == exact_image(b, used, cell) }
-}
-
-proof fn same_echoes_give_the_same_image(a: Recording, b: Recording, used: Int) {
-  require a.model == b.model and 0 <= used <= a.steps() == b.steps()
-  require every at in 0..a.steps() {
-    every column in 0..width { a.echoes[at][column] == b.echoes[at][column] }
-  }
-
-  decreases used
-  claim has_same_image(a, b, used)
-  claim every cell in 0..cell_count {
-    played_back(a, used, cell) == played_back(b, used, cell)
-      and played_back(a, used - 1, cell) == played_back(b, used - 1, cell)
-  }
-
-  if used > 0 { same_echoes_give_the_same_image(a, b, used - 1) }
 }
