@@ -124,7 +124,7 @@ exit code 2 and nothing on standard output, for the first of these that applies:
    the shots' own sound is taken out.
 
 100,000 steps with 1,000 shots and all 80 echoes in full take about a quarter longer than the
-built-in survey does, and about 165 MB.
+built-in survey does, and about 165 MB, whether or not they're raw.
 
 ## The deadline
 
