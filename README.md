@@ -161,40 +161,47 @@ Node 0, the *imager*, runs the backward pass. The others are its *helpers*.
 
 ## How sure it is
 
-**Proved,** for every setup and fault, with where each proof stops:
+**Proved,** for every setup and fault. Two gaps are common to these rules:
+- That a run finishes at all is only tested.
+- The proofs take the wave formula as it's written, and don't say that it's good physics. It has a
+  known fault: sound that leaves one side of the rock comes in at the other (REVIEWS.md).
+
+The rules, each with where its proof stops:
 - **The image.** The backward pass consumes each step exactly once, in descending order. Every
-  snapshot has the integers that the wave formula gives for its step, so a run that finishes has
-  exactly the image of an uninterrupted run.
-- **The survey.** That image is made from the survey's model, shots and echoes, where overlapping
-  shots add up. The echoes are as given, less the model's pressures if they're raw, and 0 where none
-  is given. Or else they're the real rock's pressures less the model's. Reading those and the `raw`
-  line from the file, finding its wrong lines and painting the rock are only tested.
-- **Raw recordings** of a rock, at every column and for every step, give exactly the image that the
-  rock itself gives, if neither survey is too loud.
-- **The values that `--echoes` works out** give the same image as a survey's echoes, with the same
-  model, shots and `raw` line or lack of one. Printing them and reading them back are only tested.
-- **Too loud.** A survey that has been read is refused if, and only if, a pressure would go beyond
+  snapshot has the integers that the wave formula gives for its step, so the image is exactly that
+  of an uninterrupted run.
+- **The survey.** The image is made from the survey's model, shots and echoes. Overlapping shots add
+  up. A given echo is played back as it is, or less the model's pressure if it's raw, and nothing is
+  played back where none is given. With `real` lines, the echoes are the real rock's pressures less
+  the model's. Reading the file, finding its wrong lines, painting the rock and handing that survey
+  to the run are only tested.
+- **Raw recordings** of a rock, at every column and for every step, give exactly the image that
+  `real` lines for that rock give, if neither survey is too loud.
+- **`--echoes`** works out values that give the same image in place of the `real` or `echo` lines,
+  if `--steps` and the survey's other lines stay the same. Printing them and reading them back are
+  only tested.
+- **Too loud.** A correctly written survey is refused if, and only if, a pressure would go beyond
   9,000,000. Otherwise every cell of its image fits in 64 bits, and any image can be drawn. A
   refusal exits with 2 before the report starts. The built-in survey isn't checked for loudness.
-- **The slots.** No node ever fills more slots than `--slots` gives it, even after a restart. The
-  plan never orders more than that, and a node that follows such orders takes on every step in them.
-- **The cheapest source.** Whenever a node starts a stretch, or starts one over, neither the wave at
-  rest nor any snapshot in its slots or in its latest orders has a lower estimated cost. That
-  includes a snapshot that the same orders free. Orders list every snapshot that the plan counts as
-  built, including the imager's. That those snapshots really exist, that the nodes' reports reach
-  the plan promptly, and how the fetch estimates are averaged, are only tested.
-- **Respacing.** The plan only uses the helpers that aren't benched. A helper is benched once the
-  imager has noted nothing from it for six heartbeats, or is handed a stall that it's to blame for.
-  Delivering a snapshot clears its record of benches, and no other message does. Spotting a stall or
-  a quick restart, the length of a bench and which snapshots are kept are only tested.
-- **The plan can't get stuck.** After each update, a step is on order, or the next one to consume is
-  built and the imager is ordered to hold it. It always finds a free slot for a new snapshot, and
-  one to give up for a crowded gap, so it never reaches its two `panic`s. That the nodes then get
-  the work done, so that the run ends, is only tested.
+- **The slots.** No node ever fills more slots than `--slots` gives it, even after a restart. No
+  node is ordered to hold more than that, and each takes on every step in its latest orders.
+- **The cheapest source.** A node starts each stretch from the source with the lowest estimated
+  cost, among the wave at rest, its own snapshots (even one that it's just been told to free) and
+  those that its latest orders list. Orders list every snapshot that the imager counts as built.
+  That those really exist, that the imager hears of new ones promptly, and how fetch times are
+  estimated, are only tested.
+- **Respacing.** Snapshots are only planned on helpers that aren't benched. A helper is benched
+  after six heartbeats of silence, or when the imager acts on a stall that it's to blame for. Its
+  earlier benches are forgiven when it delivers a snapshot to the imager, and by no other message.
+  That stalls and quick restarts are noticed and acted on, that a healthy helper isn't benched, the
+  length of a bench and which snapshots are kept are only tested.
+- **The plan can't get stuck.** Some node is always ordered to build a step, or to hold the one
+  that's needed next, and the plan never lacks a slot that it needs. That the nodes then carry out
+  those orders is only tested.
 - **The deadline.** The imager gives up in just the millisecond that the rule says, and never plans
-  on a helper again. So a run that keeps its helpers ends by the deadline, and one that gives up has
-  exactly the lone time left. That it then needs no more than that, and so ends by the deadline too,
-  is only tested. So is that the lone times, which come from a formula, are those of real runs.
+  on a helper again. So a run that keeps its helpers ends by the deadline. One that gives up has
+  exactly the lone time left, but that it ends in that time is only tested. The lone times come from
+  a formula, and that they match real runs is only tested too.
 - **The size.** No run starts on a size that's over the limits. That the limits themselves are
   allowed, and what a refusal says, are only tested.
 - **The counts.** The repeated steps are all the forward steps that any node computed, less the
@@ -205,14 +212,13 @@ The compiler also checks that the report can't depend on anything but the option
 
 **Only tested,** besides the above:
 - Runs finish under generated crashes, stalls and lost messages, even with the deadline taken away.
-- A lone node never gives up, and nor do small runs with mild faults: one crash or stall, up to 5%
-  loss and a latency of 1 or 2.
+- A lone node never gives up. Nor do runs of up to 45 steps, 5 nodes and 5 slots with mild faults:
+  one crash or stall, up to 5% loss and a latency of 1 or 2. Larger ones can (REVIEWS.md).
 - Giving up is reported once, and no helper or helper's snapshot appears in the report after it.
 - A lone imager repeats the fewest steps possible, and helpers take away most of the waiting.
-- The formula behaves as a wave, and its image is brightest on the layers.
+- Away from the sides, the formula behaves as a wave, and its image is brightest on the layers.
 - A survey changes no line of the report but the image and its checksum, and `--harder` only the
   picture.
-- What `--echoes` prints gives the same image when it's read back.
 - The network's delays and faults, and the time that a forward step takes.
 - That the options are read correctly and the results are printed as they are.
 
