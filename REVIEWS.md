@@ -66,3 +66,53 @@ README.md or NOTES.md names each of these, or it looks deliberate.
   a last line end; odd line ends and numbers; a full or closed output; the largest fault times.
 - 100,000 steps with 100,000 shots; 1,000 nodes; and a rock that's painted cell by cell. The
   built-in survey, written as a file, isn't too loud at 100,000 steps.
+
+## 2027-01-08, at 29c43e3
+A second look, where the review above didn't. One more bug, which costs real time. It found no wrong
+image or report. The two bugs above are still open, since no code has changed.
+
+### 3. With many helpers, lost messages turn seconds into many minutes
+    tmp/main --steps 5000 --nodes 200 --slots 100 --loss 30
+
+- **Right:** under a minute. The same run takes about 30 s with no loss, and 3 s with `--loss 100`.
+  README.md puts slow runs down to playing every simulated millisecond on every node, but this one
+  has only 299,500 ms to play, against 160,602 and 199,145 for those two.
+- **Seen:** 18 minutes, with 861 lines about respacing, before it ends with exit code 0. README.md
+  does warn of many nodes, but its example has 1,000 of them and takes two minutes.
+
+Smaller runs show it too, and so do crashes. These all have `--steps 5000 --slots 100`, and were
+timed four at a time on four cores:
+
+| Nodes | Faults | Real time | With no faults |
+|-|-|-|-|
+| 50 | `--loss 30` | about 80 s | about 10 s |
+| 200 | `--loss 20` | 128 s | about 30 s |
+| 200 | 20 crashes: `--crash 1@1000`, `--crash 2@2000` and so on | 64 s | about 30 s |
+
+With more steps it needs no fault. `--steps 20000 --nodes 200 --slots 100` takes 8 minutes, and with
+`--slots 6` it takes 45 s, for nearly the same simulated time.
+
+### For the owner to decide
+- **A short preview can show a layer that isn't there.** README.md offers a short run as a preview.
+  Its sill.txt, with `--harder --steps 60`, draws a bright `@@@@@@@@` layer in row 19, five rows
+  above the sill. The integers there are under a thousandth of the sill's in a full run, but any
+  picture is scaled to its strongest cell. At 70 steps the brightest row is the sill's.
+- **One stall can take nearly four times the memory.** `--steps 10000 --nodes 2 --slots 10000` takes
+  1.1 GB, which is the most that README.md mentions. With `--stall 1@119000+5000` it takes 4.0 GB.
+- **A quick restart can cost minutes of simulated time, and print nothing.** `--steps 100000
+  --crash 2@800000+1` has a forward pass 172,341 ms longer than with no crash, and no line says why.
+  NOTES.md only promises a line if the helper had snapshots, and not for lost work.
+
+### What was tried, and held
+- 46,785 drawn runs with `--trace`, on up to 30 nodes with crashes, stalls and loss, each line checked
+  against the faults that were given. With no loss, no healthy helper was blamed, except for the
+  imager's own stalls. Every long crash was reported in time, and no bench ended early. No stretch
+  came from a snapshot that its holder had never begun, or from a helper known to be benched. The
+  steps to go, the slots, the forward pass and the total time all agreed with the trace.
+- About 500 runs with no faults, with up to 60 nodes, 300 slots and a latency of 3. None benched a
+  helper or gave up.
+- Layers at six depths in models of stiffness 1 to 96, and thick layers. Each was drawn within a row
+  of its top, but for one at stiffness 1 that was refused as too loud. README.md's sill is still
+  clear at 100,000 steps, long after its last shot.
+- Repeated, misspelled and out-of-range options, and odd names for the survey: empty, `-`, a folder,
+  not UTF-8, or with a line end in it.
