@@ -574,3 +574,39 @@ test "any rock gives the same result from its raw recordings as from its real li
     expect run_survey(recorded, options) == expected
   })
 }
+
+test "a layer that sound can't have reached isn't drawn, though it's at the other side"
+    with scenarios {
+  with_tool(() => {
+    survey = "shot 0 79\nreal 14 14 0 20 60\n"
+    expect image_in(run_survey(survey, "--steps 50 --numbers")).count(value => value != 0) == 0
+  })
+}
+
+test "a shot at either side moves its own column, and isn't heard at the other" with scenarios {
+  heard = Map.of_pairs([
+    (0, "-100 -713 -3369 -11982 -29251 -45793 -33761 17999 80119 105766 71338 5140"),
+    (1, "0 -37 -273 -1310 -4731 -11848 -19464 -16726 2586 29376 45379 37397"),
+    (2, "0 0 -13 -105 -517 -1917 -5012 -8948 -9665 -3541 8337 19997"),
+    (3, "0 0 0 -4 -40 -207 -795 -2198 -4343 -5849 -4739 200"),
+    (4, "0 0 0 0 -1 -15 -83 -335 -991 -2178 -3530 -4091"),
+    (5, "0 0 0 0 0 0 -5 -33 -143 -455 -1110 -2094"),
+    (6, "0 0 0 0 0 0 0 -1 -12 -61 -211 -568"),
+    (7, "0 0 0 0 0 0 0 0 0 -4 -25 -97"),
+    (8, "0 0 0 0 0 0 0 0 0 0 -1 -9"),
+    (75, "0 0 0 0 0 0 0 0 0 0 -1 -15"),
+    (76, "0 0 0 0 0 0 0 0 0 -4 -40 -207"),
+    (77, "0 0 0 0 0 0 0 0 -13 -105 -517 -1917"),
+    (78, "0 0 0 0 0 0 0 -37 -273 -1310 -4731 -11848"),
+    (79, "0 0 0 0 0 0 -100 -713 -3369 -11982 -29251 -45793"),
+  ])
+  var expected = ""
+  for column in 0..80 {
+    expected.add("echo {column} {heard.get(column) else "0 0 0 0 0 0 0 0 0 0 0 0"}\n")
+  }
+
+  with_tool(() => {
+    expect run_survey("raw\nshot 0 0\nshot 6 79\n", "--steps 12 --echoes")
+      == CommandResult { exit_code: 0, stdout: expected }
+  })
+}
