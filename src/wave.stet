@@ -57,6 +57,12 @@ pub fn Wave.advance(edit self, rock: Rock, push: [Int]) {
   claim @before == old @now
   claim every cell in 0..cell_count { @now[cell] == stepped(old self, rock, push, cell) }
 
+  // Sound moves at most one row or column a step, so never from one side to the other.
+  claim every cell in 0..cell_count {
+    is_pushed = cell / width == margin and push[cell % width] != 0
+    if (old self).is_still_around(cell) and not is_pushed { @now[cell] == 0 }
+  }
+
   var next = List.filled(cell_count, 0)
   for cell in width..cell_count - width {
     now = @now[cell]
@@ -76,4 +82,16 @@ pub spec fn stepped(wave: Wave, rock: Rock, push: [Int], cell: Int) -> Int {
   around = now[cell - 1] + now[cell + 1] + now[cell - width] + now[cell + width]
   pushed = if surface <= cell < surface + width { push.get(cell - surface) else 0 } else { 0 }
   next_pressure(rock, cell, now[cell], wave.before[cell], around) + pushed
+}
+
+// How many rows and columns there are from one cell to another.
+spec fn distance(from: Int, to: Int) -> Int {
+  (from / width - to / width).abs() + (from % width - to % width).abs()
+}
+
+// The cell is at rest, and there's no pressure next to it.
+spec fn Wave.is_still_around(self, cell: Int) -> Bool {
+  @before.get(cell) == 0 and every other in 0..cell_count {
+    if distance(cell, other) <= 1 { @now[other] == 0 }
+  }
 }
