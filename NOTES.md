@@ -31,6 +31,7 @@
     lines for that rock give.
 14. With a `raw` line, each given value is played back less the model's surface pressure there and
     then. Nothing is played back where no value is given.
+15. Sound moves at most one row or column a step, and never from one side to the other.
 
 ## Other rules
 - A forward step takes 10 ms on any node, and consuming one takes 20. A node does one at a time.
@@ -77,4 +78,5 @@
 - With a `raw` line, `--echoes` fills in the shots' own sound wherever no value was given, so that
   nothing is played back there. With no `real` or `echo` line, it prints just that sound.
 - Rows 0 and 39 can be painted, but their pressure is always 0, so that changes nothing.
+- The pressure left of column 0 and right of column 79 counts as 0. Those two columns still move.
 - A wrong option is refused before the survey is read.

@@ -17,15 +17,15 @@ This crashes node 2 at 8,000 ms of simulated time, and stalls what node 3 sends 
     12181 ms: node 3 had a transfer stall with 307 steps to go; kept 9 snapshots, and respaced for 12 slots
     12760 ms: node 3 is back with 288 steps to go; kept 11 snapshots, and respaced for 18 slots
     +----------------------------------------------------------------+
-    |  ..::--===+*#%@@%##**#%@@@@%#****##=::.     .                  |
+    |  ..::--===+*#%@@%##**#%@@@@%#****##=-:.     .                  |
     |        ...:::-=*###%%%%%##*########=.                          |
-    |                   :---:::::::---:.                             |
+    |                  .:---:::::::---:.                             |
     |                                     =+*###*++++***++=---::: . .|
     |                                                                |
-    |           ..::::::::::::::::::-+++++***++++====---:           .|
-    |.. .  .. .   ::--======+++++**+=.                              :|
+    |           .::::::::::--:::::::-+++++***++++=====--:           .|
+    |.. .  .. .  .::--======+++++***=.                              :|
     +----------------------------------------------------------------+
-    checksum        587858cc753364b6
+    checksum        a5f8cfa2be4935f4
     steps           600
     repeated steps  1592
     forward pass    6277 ms
@@ -80,9 +80,9 @@ two false layers.
 
     tmp/main --survey sill.txt --harder
 
-The checksum is 97eeecb537d2ce7f, and the picture shows the sill:
+The checksum is 159c12660d0f8b36, and the picture shows the sill:
 
-    |            :--=+++++***##%@@@%%@%%@@@%%#***+++++=-:            |
+    |            :--=+++++***##%@@@%%@%%@@@%%#***++++==-:            |
 
 To add noise or drop receivers, put the echoes in place of the `real` line, and edit them. Unedited,
 they give the same image.
@@ -163,13 +163,13 @@ Node 0, the *imager*, runs the backward pass. The others are its *helpers*.
 
 **Proved,** for every setup and fault. Two gaps are common to these rules:
 - That a run finishes at all is only tested.
-- The proofs take the wave formula as it's written, and don't say that it's good physics. It has a
-  known fault: sound that leaves one side of the rock comes in at the other (REVIEWS.md).
+- The proofs take the wave formula as it's written, and don't say that it's good physics.
 
 The rules, each with where its proof stops:
 - **The image.** The backward pass consumes each step exactly once, in descending order. Every
   snapshot has the integers that the wave formula gives for its step, so the image is exactly that
   of an uninterrupted run.
+- **Sound** moves at most one row or column a step, and never from one side to the other.
 - **The survey.** The image is made from the survey's model, shots and echoes. Overlapping shots add
   up. A given echo is played back as it is, or less the model's pressure if it's raw, and nothing is
   played back where none is given. With `real` lines, the echoes are the real rock's pressures less
@@ -216,7 +216,7 @@ The compiler also checks that the report can't depend on anything but the option
   one crash or stall, up to 5% loss and a latency of 1 or 2. Larger ones can (REVIEWS.md).
 - Giving up is reported once, and no helper or helper's snapshot appears in the report after it.
 - A lone imager repeats the fewest steps possible, and helpers take away most of the waiting.
-- Away from the sides, the formula behaves as a wave, and its image is brightest on the layers.
+- The formula behaves as a wave, and its image is brightest on the layers.
 - A survey changes no line of the report but the image and its checksum, and `--harder` only the
   picture.
 - The network's delays and faults, and the time that a forward step takes.

@@ -13,10 +13,13 @@ pub spec fn played_back(recording: Recording, played: Int, cell: Int) -> Int {
 
   if not (0 < played <= recording.steps() and width <= cell < cell_count - width) { return 0 }
   last = played - 1
-  around = played_back(recording, last, cell - 1)
-    + played_back(recording, last, cell + 1)
-    + played_back(recording, last, cell - width)
-    + played_back(recording, last, cell + width)
+  beside = wave.beside(
+    cell,
+    played_back(recording, last, cell - 1),
+    played_back(recording, last, cell + 1),
+  )
+  around =
+    beside + played_back(recording, last, cell - width) + played_back(recording, last, cell + width)
   now = played_back(recording, last, cell)
   before = played_back(recording, played - 2, cell)
   echoes = recording.echoes[recording.steps() - played]

@@ -270,7 +270,7 @@ test "a hard sill is imaged through the model, by a helper that has restarted to
     |                                                                |
     |                                                                |
     |                                                                |
-    |            :--=+++++***##%@@@%%@%%@@@%%#***+++++=-:            |
+    |            :--=+++++***##%@@@%%@%%@@@%%#***++++==-:            |
     |                                                                |
     |                                                                |
     |                                                                |
@@ -279,7 +279,7 @@ test "a hard sill is imaged through the model, by a helper that has restarted to
     |                                                                |
     |                        .       .      .                        |
     +----------------------------------------------------------------+
-    checksum        97eeecb537d2ce7f
+    checksum        159c12660d0f8b36
     steps           600
     repeated steps  1744
     forward pass    6185 ms
@@ -507,12 +507,12 @@ test "a rock's raw recordings give the image that its real lines give" with scen
   real = "real 18 18 0 79 45\n"
   with_tool(() => {
     expected = run_survey(two_layers + real, "--steps 80")
-    expect expected.stdout.contains("checksum        9bfc53c7b5105d49\n")
+    expect expected.stdout.contains("checksum        2b086789a06888e5\n")
     expect run_survey(two_layers + real + "raw\n", "--steps 80") == expected
 
-    // The hash is that of the owner's own 80 lines of recordings for this rock.
+    // The hash is that of the 80 lines that a separate, plain version recorded for this rock.
     heard = run_survey(two_layers + real + "raw\n", "--steps 80 --echoes").stdout
-    expect codec.hex(sha256.sha256(heard)[..8]) == "d47c922f6e7468f2"
+    expect codec.hex(sha256.sha256(heard)[..8]) == "919b0a9be72cf0bd"
     expect run_survey("raw\n" + two_layers + heard, "--steps 80") == expected
   })
 }

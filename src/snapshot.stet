@@ -11,8 +11,7 @@ pub spec fn pressure(scene: Scene, step: Int, cell: Int) -> Int {
 
   if step <= 0 or step > 1 << 56 or not (width <= cell < cell_count - width) { return 0 }
   last = step - 1
-  around = pressure(scene, last, cell - 1)
-    + pressure(scene, last, cell + 1)
+  around = wave.beside(cell, pressure(scene, last, cell - 1), pressure(scene, last, cell + 1))
     + pressure(scene, last, cell - width)
     + pressure(scene, last, cell + width)
   (now, before) = (pressure(scene, last, cell), pressure(scene, step - 2, cell))

@@ -30,6 +30,8 @@ pub type Cells = List<Int> where it.size == cell_count
 // The pressure in each cell, after the latest step and after the one before it.
 pub type Wave { pub readonly now: Cells, pub readonly before: Cells }
 
+const dampings: List<u8> = List.filled_by(cell_count, cell => damping(cell))
+
 fn damping(cell: Size) -> u8 {
   row = cell / width
   column = cell % width
@@ -37,10 +39,17 @@ fn damping(cell: Size) -> u8 {
   if 0 <= from_edge < margin { u8(12 * (margin - from_edge)) } else { 1 }
 }
 
+// The total pressure to the left and right of a cell, given that of the cells numbered before and
+// after it. There's none beyond the rock's sides.
+pub spec fn beside(cell: Int, previous: Int, next: Int) -> Int {
+  (if cell % width == 0 { 0 } else { previous })
+    + (if cell % width == width - 1 { 0 } else { next })
+}
+
 // The wave equation for one cell. `around` is the total pressure in its four neighbors.
 pub spec fn next_pressure(rock: Rock, cell: Int, now: Int, before: Int, around: Int) -> Int {
   if not (width <= cell < cell_count - width) { return 0 }
-  force = rock[cell] * (around - 4 * now) - damping(cell) * (now - before)
+  force = rock[cell] * (around - 4 * now) - dampings[cell] * (now - before)
   2 * now - before + force / scale
 }
 
@@ -51,7 +60,7 @@ pub fn Wave.at_rest() -> Wave {
 }
 
 // Takes one step, and adds `push[column]` to each cell of the surface. The top and bottom rows stay
-// at zero. A row's last cell touches the next row's first, which is harmless deep in the margin.
+// at zero, and the pressure beyond the first and last columns counts as zero.
 pub fn Wave.advance(edit self, rock: Rock, push: [Int]) {
   require push.size == width
   claim @before == old @now
@@ -67,8 +76,10 @@ pub fn Wave.advance(edit self, rock: Rock, push: [Int]) {
   for cell in width..cell_count - width {
     now = @now[cell]
     before = @before[cell]
-    around = @now[cell - 1] + @now[cell + 1] + @now[cell - width] + @now[cell + width]
-    force = rock[cell] * (around - 4 * now) - damping(cell) * (now - before)
+    left = if cell % width == 0 { 0 } else { @now[cell - 1] }
+    right = if cell % width == width - 1 { 0 } else { @now[cell + 1] }
+    around = left + right + @now[cell - width] + @now[cell + width]
+    force = rock[cell] * (around - 4 * now) - dampings[cell] * (now - before)
     pushed = if surface <= cell < surface + width { push[cell - surface] } else { 0 }
     next[cell] = 2 * now - before + force / scale + pushed
   }
@@ -79,7 +90,7 @@ pub fn Wave.advance(edit self, rock: Rock, push: [Int]) {
 pub spec fn stepped(wave: Wave, rock: Rock, push: [Int], cell: Int) -> Int {
   if not (width <= cell < cell_count - width) { return 0 }
   now = wave.now
-  around = now[cell - 1] + now[cell + 1] + now[cell - width] + now[cell + width]
+  around = beside(cell, now[cell - 1], now[cell + 1]) + now[cell - width] + now[cell + width]
   pushed = if surface <= cell < surface + width { push.get(cell - surface) else 0 } else { 0 }
   next_pressure(rock, cell, now[cell], wave.before[cell], around) + pushed
 }

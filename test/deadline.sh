@@ -9,7 +9,7 @@ expect_in_time() {
     echo "$*: took $total ms, which is past the deadline"
     exit 1
   fi
-  grep -q '^checksum        587858cc753364b6$' out
+  grep -q '^checksum        a5f8cfa2be4935f4$' out
 }
 
 expect_in_time --loss 50
@@ -24,7 +24,7 @@ expect_in_time --latency 100000
 grep -v '^[|+]' out > figures
 diff - figures <<END
 21070 ms: gave up on the helpers with 600 steps to go; finishing alone
-checksum        587858cc753364b6
+checksum        a5f8cfa2be4935f4
 steps           600
 repeated steps  2214
 forward pass    27070 ms

@@ -12,4 +12,4 @@ awk 'BEGIN {
 { cat field.txt; echo "real 24 24 20 59 100"; } > trial.txt
 "$PROGRAM" --survey trial.txt --steps 100000 --echoes >> field.txt
 "$PROGRAM" --survey field.txt --steps 100000 --nodes 1 --slots 50 > out
-grep -q '^checksum        a13d756e84ee12c1$' out
+grep -q '^checksum        876746779dca2dbe$' out

@@ -16,4 +16,4 @@ awk 'BEGIN {
 }' > largest.txt
 
 "$PROGRAM" --survey largest.txt --steps 100000 --nodes 1 --slots 50 > out
-grep -q '^checksum        0c7c4084575753c7$' out
+grep -q '^checksum        bc37091b1d2d8135$' out

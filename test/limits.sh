@@ -12,4 +12,4 @@ test "$(grep '^checksum' out)" = "$(grep '^checksum' alone)"
 
 # This checksum is that of --steps 100000 --nodes 1 --slots 100.
 "$PROGRAM" --steps 100000 > out
-grep -q '^checksum        283420fb871d8d93$' out
+grep -q '^checksum        3da06b28cc810803$' out

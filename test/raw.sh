@@ -45,7 +45,7 @@ cat > expected <<END
 |                                                                |
 |                                                                |
 +----------------------------------------------------------------+
-checksum        6a3311050b54f426
+checksum        ec16899355010b30
 steps           90
 repeated steps  243
 forward pass    953 ms

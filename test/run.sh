@@ -25,7 +25,7 @@ expect_checksum() {
 }
 
 # One node with a slot for every step is an uninterrupted run.
-usual=587858cc753364b6
+usual=a5f8cfa2be4935f4
 expect_checksum $usual --nodes 1 --slots 600
 grep -q '^repeated steps  0$' out
 

@@ -34,8 +34,8 @@ shot 360 30
 shot 480 50
 END
 "$PROGRAM" --survey sill.txt --harder > sill
-grep -q '^checksum        97eeecb537d2ce7f$' sill
-grep -Fqx '|            :--=+++++***##%@@@%%@%%@@@%%#***+++++=-:            |' sill
+grep -q '^checksum        159c12660d0f8b36$' sill
+grep -Fqx '|            :--=+++++***##%@@@%%@%%@@@%%#***++++==-:            |' sill
 
 grep -v '^real' sill.txt > field.txt
 "$PROGRAM" --survey sill.txt --echoes >> field.txt
