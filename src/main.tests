@@ -610,3 +610,11 @@ test "a shot at either side moves its own column, and isn't heard at the other" 
       == CommandResult { exit_code: 0, stdout: expected }
   })
 }
+
+test "--echoes prints only the receivers of a raw survey, in column order" with scenarios {
+  survey = "echo 44 0 5 7 -2 9 9\nraw\nshot 0 40\necho 40 -100 -700\necho 3 0\n"
+  with_tool(() => {
+    expect run_survey(survey, "--steps 4 --echoes")
+      == CommandResult { exit_code: 0, stdout: "echo 3 0\necho 40 -100 -700\necho 44 0 5 7 -2\n" }
+  })
+}
