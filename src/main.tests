@@ -5,7 +5,7 @@ import server/scenarios { CommandResult, run_command, write_file }
 import ./backward { uninterrupted_image }
 import ./recording { built_in_recording }
 import ./snapshot { Scene, Snapshot }
-import ./wave { Stiffness, surface }
+import ./wave { Column, Stiffness, surface }
 
 fn with_tool(scene: fn()) { scenarios.run(main, autostart: false, scene) }
 
@@ -617,4 +617,28 @@ test "--echoes prints only the receivers of a raw survey, in column order" with 
     expect run_survey(survey, "--steps 4 --echoes")
       == CommandResult { exit_code: 0, stdout: "echo 3 0\necho 40 -100 -700\necho 44 0 5 7 -2\n" }
   })
+}
+
+test "for any raw survey with echo lines, --echoes prints just the given values within --steps" (
+  drawn: DrawnSurvey,
+  receivers: [(Column, i16, List<i16>); 3],
+  steps: Brief,
+) with scenarios {
+  traces = Map.of(receivers, ((column, first, rest)) => (column, [first] + rest))
+  var survey = drawn.all_but_echoes() + "raw\n", expected = ""
+  for column, trace in traces { survey.add(echo_line(column, trace)) }
+  for column in 0..80 {
+    if traces.get(column) is some(trace) {
+      expected.add(echo_line(column, trace.first_items(steps)))
+    }
+  }
+
+  with_tool(() => {
+    expect run_survey(survey, "--steps {steps} --echoes")
+      == (expected_refusal(survey, steps) else CommandResult { exit_code: 0, stdout: expected })
+  })
+}
+
+fn echo_line(column: Column, trace: [i16]) -> Text {
+  "echo {column} {trace.map(value => "{value}").join(" ")}\n"
 }
