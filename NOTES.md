@@ -1,8 +1,6 @@
 # Notes
 
 ## Open questions about the spec
-- What should `--echoes` print for a survey with a `raw` line? That line stays when the `real` or
-  `echo` lines are replaced, so to keep rule 11 it prints raw recordings, and not what's played back.
 - May the refusal of an unknown line name `raw`? It still says "it has to start with model, real,
   shot or echo", since a survey without a `raw` line has to give the same output as it always has.
 
@@ -32,6 +30,7 @@
 14. With a `raw` line, each given value is played back less the model's surface pressure there and
     then. Nothing is played back where no value is given.
 15. Sound moves at most one row or column a step, and never from one side to the other.
+16. For a survey with `raw` and `echo` lines, `--echoes` prints no value that I didn't give.
 
 ## Other rules
 - A forward step takes 10 ms on any node, and consuming one takes 20. A node does one at a time.
@@ -75,8 +74,7 @@
   `shot` line. They can't make a survey too loud.
 - Step 1's echoes are played back last. They add nothing to the image, but can be too loud.
 - A survey with no `real` or `echo` line has no echoes, so its image is blank.
-- With a `raw` line, `--echoes` fills in the shots' own sound wherever no value was given, so that
-  nothing is played back there. With no `real` or `echo` line, it prints just that sound.
+- With a `raw` line and no `real` or `echo` line, `--echoes` prints just the shots' own sound.
 - Rows 0 and 39 can be painted, but their pressure is always 0, so that changes nothing.
 - The pressure left of column 0 and right of column 79 counts as 0. Those two columns still move.
 - A wrong option is refused before the survey is read.

@@ -45,7 +45,7 @@ This crashes node 2 at 8,000 ms of simulated time, and stalls what node 3 sends 
 | `--trace` | Print each stretch's source, and each step as it's consumed |
 | `--numbers` | Print the image's integers in place of the picture |
 | `--harder` | Draw the picture from the negated integers, to show layers that are harder than the model |
-| `--echoes` | Print only the echoes, a line for each column, whatever other output is asked for. They're raw recordings if the survey has a `raw` line |
+| `--echoes` | Print only the echoes, a line for each column, whatever other output is asked for. They're raw recordings if the survey has a `raw` line. If it has `echo` lines too, only their columns and values are printed, in column order and cut off at `--steps` |
 
 `--steps` can be up to 100000, `--nodes` up to 1000, and `--nodes` times `--slots` up to 20000. It
 exits with 2 for a larger size, a wrong option or a refused survey, and 3 if its output couldn't be
@@ -178,7 +178,8 @@ The rules, each with where its proof stops:
 - **Raw recordings** of a rock, at every column and for every step, give exactly the image that
   `real` lines for that rock give, if neither survey is too loud.
 - **`--echoes`** works out values that give the same image in place of the `real` or `echo` lines,
-  if `--steps` and the survey's other lines stay the same. Printing them and reading them back are
+  if `--steps` and the survey's other lines stay the same. For a survey with `raw` and `echo` lines,
+  they're exactly the given values, cut off at `--steps`. Printing them and reading them back are
   only tested.
 - **Too loud.** A correctly written survey is refused if, and only if, a pressure would go beyond
   9,000,000. Otherwise every cell of its image fits in 64 bits, and any image can be drawn. A

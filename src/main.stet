@@ -8,7 +8,6 @@ import ./report { Contrast }
 import ./simulation { Count, Setup }
 import ./survey { Survey }
 import ./survey_file { FormatError }
-import ./wave { width }
 
 // Larger runs would take too much memory or time.
 type StepCount = Int where 1 <= it <= 100_000
@@ -88,8 +87,10 @@ fn run(options: Options, recording: Recording, print: fn([u8]) fails io.Error) u
   }
 
   if options.echoes {
-    rows = recording.as_written()
-    for column in 0..width { print(report.echo_line(rows, column)) }
+    for column, trace in recording.as_written() {
+      if not trace.is_empty() { print(report.echo_line(column, trace)) }
+    }
+
     return
   }
 

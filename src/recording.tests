@@ -25,8 +25,16 @@ test "the shot's own sound is taken out of each raw value, even a 0, and nowhere
   expect echoes.all(row => row.count(echo => echo != 0) <= 2 and row[39] == 0)
 }
 
-test "a raw survey's echoes are written as given, and as the shot's own sound where none was" {
-  rows = Recording(raw_survey(), 3).as_written()
-  expect rows.map(row => (row[39], row[40], row[41]))
-    == [(0, -100, 5), (-37, 0, 0), (-299, 7, -299)]
+test "a raw survey's echoes are written as given, up to the last step, and nowhere else" {
+  var expected = List.filled(width, List<Int>())
+  expected[40] = [-100, 0, 7]
+  expected[41] = [5, 0]
+  expect Recording(raw_survey(), 3).as_written() == expected
+}
+
+test "with no raw line, every column is written in full" {
+  var expected = List.filled(width, List.filled(3, 0))
+  expected[40] = [-100, 0, 7]
+  expected[41] = [5, 0, 0]
+  expect Recording(Survey { ..raw_survey(), is_raw: false }, 3).as_written() == expected
 }

@@ -58,9 +58,9 @@ fn strengths(image: Cells, row: Size, contrast: Contrast) -> List<i128> {
 }
 
 // A column's echoes, as a survey gives them.
-pub fn echo_line(rows: [List<Int>], column: Column) -> Text {
+pub fn echo_line(column: Column, trace: [Int]) -> Text {
   var text = "echo {column}"
-  for row in rows { text.add(" {row[column]}") }
+  for value in trace { text.add(" {value}") }
   text + "\n"
 }
 

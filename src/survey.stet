@@ -2,7 +2,7 @@
 import ./rock { Patch, painted, unpainted }
 import ./shots { Shot, Shots }
 import ./snapshot { Scene, pressure }
-import ./wave { Rock, surface, width }
+import ./wave { Column, Rock, surface, width }
 
 pub type Echo = Int where -999_999_999 <= it <= 999_999_999
 
@@ -35,6 +35,24 @@ pub spec fn Survey.echo(self, step: Int, column: Int) -> Int {
     } else {
       0
     }
+  }
+}
+
+// These are exactly its own traces, cut off after this many steps.
+pub spec fn Survey.gives(self, written: [List<Int>], steps: Int) -> Bool {
+  @echoes is :given(traces) and written.size == width and every column, trace in written {
+    trace.size == min(traces[column].size, steps)
+      and every at, value in trace { value == traces[column][at] }
+  }
+}
+
+// How many values `--echoes` prints for a column. A raw survey's `echo` lines aren't filled out,
+// since any value would be played back once the model was edited.
+pub fn Survey.written_length(self, column: Column, steps: Size) -> Size {
+  if @is_raw and @echoes is :given(traces) and traces.any(trace => not trace.is_empty()) {
+    min(traces[column].size, steps)
+  } else {
+    steps
   }
 }
 

@@ -16,18 +16,15 @@ pub proof fn raw_gives_the_real_image(field: Survey, trial: Survey, a: Recording
 }
 
 // What `--echoes` prints gives the same image in place of the `real` or `echo` lines, raw or not.
-pub proof fn written_echoes_give_the_same_image(a: Recording, edited: Survey, b: Recording) {
-  require edited.model == a.model and edited.is_raw == a.is_raw
-  require b.is_of(edited, a.steps())
-  claim if gives_rows(edited, a.as_written()) { has_same_image(a, b, a.steps()) }
-}
-
-spec fn gives_rows(survey: Survey, rows: [List<Int>]) -> Bool {
-  survey.echoes is :given(traces) and every at, row in rows {
-    every column in 0..width {
-      traces[column].get(at) is some(value) and row.get(column) == Int(value)
-    }
-  }
+pub proof fn written_echoes_give_the_same_image(
+  original: Survey,
+  edited: Survey,
+  a: Recording,
+  b: Recording,
+) {
+  require edited.model == original.model and edited.is_raw == original.is_raw
+  require a.is_of(original, a.steps()), b.is_of(edited, a.steps())
+  claim if edited.gives(a.as_written(), a.steps()) { has_same_image(a, b, a.steps()) }
 }
 
 spec fn has_same_image(a: Recording, b: Recording, used: Int) -> Bool {
