@@ -1,9 +1,5 @@
 # Notes
 
-## Open questions about the spec
-- May the refusal of an unknown line name `raw`? It still says "it has to start with model, real,
-  shot or echo", since a survey without a `raw` line has to give the same output as it always has.
-
 ## Rules that must always hold
 1. The backward pass uses every step exactly once, from the last to the first.
 2. I get the same integers as from an uninterrupted run, whatever crashes, stalls or is lost.

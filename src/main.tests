@@ -355,6 +355,7 @@ test "a refusal names the file and the first thing that's wrong, and prints noth
     ),
     ("shot 0 40\n{loud}shot 0", "line 3: expected two numbers: STEP COLUMN"),
     ("shot 0 40\n# raw\nraw\n\nraw 40 1 2\nraw yes\n", "line 5: expected nothing after raw"),
+    ("shot 0 40\nrecorded\n", "line 2: it has to start with model, real, shot, echo or raw"),
     (loud, "there's no shot line"),
     (
       "shot 0 40\n{loud}",

@@ -14,7 +14,7 @@ const blanks = ascii_set(" \t")
 const byte_order_mark = "\u{feff}"
 
 pub table Mistake  | text: LogLine {
-  unknown_kind     | "it has to start with model, real, shot or echo"
+  unknown_kind     | "it has to start with model, real, shot, echo or raw"
   patch_words      | "expected five numbers: TOP BOTTOM LEFT RIGHT STIFFNESS"
   shot_words       | "expected two numbers: STEP COLUMN"
   echo_words       | "expected a column and one or more values"
