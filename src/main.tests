@@ -643,3 +643,23 @@ test "for any raw survey with echo lines, --echoes prints just the given values 
 fn echo_line(column: Column, trace: [i16]) -> Text {
   "echo {column} {trace.map(value => "{value}").join(" ")}\n"
 }
+
+fn figures(options: Str) -> List<Text> {
+  result = run_command(options)
+  expect result.exit_code == 0
+  result.stdout.lines().filter(line => line[0] is not '|' | '+').map(line => "{line}")
+}
+
+test "with a slot for every step, mild faults don't make the usual job give up" with scenarios {
+  with_tool(() => {
+    expect figures("--slots 600 {each("--crash 1@3000+1", "--latency 2 --loss 5")}") == [
+      "checksum        a5f8cfa2be4935f4",
+      "steps           600",
+      "repeated steps  0",
+      "forward pass    6000 ms",
+      "waiting         0 ms",
+      "total time      18000 ms",
+      "slots used      600 of 600 on the fullest node",
+    ]
+  })
+}
