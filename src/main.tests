@@ -663,3 +663,30 @@ test "with a slot for every step, mild faults don't make the usual job give up" 
     ]
   })
 }
+
+test "with a slot for every step, any run prints just what one node does" (
+  steps: Brief,
+  spare_slots: Offset,
+  helpers: Few,
+  latency: Few,
+  seed: u16,
+  crash: (Sixteenths, Sixteenths),
+  stall: (Offset, Sixteenths),
+  loss: Percent,
+) with scenarios {
+  size = "--steps {steps} --slots {steps + spare_slots} --trace"
+  others = "--nodes {helpers + 1} --latency {latency.pow(5)} --seed {seed} --loss {loss} "
+    + "--crash 1@{crash.0 * 40}+{crash.1 * 20} --stall {stall.0 % (helpers + 1)}@{stall.1 * 40}"
+  with_tool(() => {
+    alone = run_command("{size} --nodes 1")
+    expect alone.exit_code == 0 and run_command("{size} {others}") == alone
+  })
+}
+
+test "with a slot for every step, the options are still checked" with scenarios {
+  with_tool(() => {
+    wrong = each("--crash 5@5", "--crash 0@5", "--stall 5@5", "--nodes 34")
+    result = run_command("--slots 600 {wrong}")
+    expect result.exit_code == 2 and result.stdout == ""
+  })
+}
