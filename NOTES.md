@@ -13,8 +13,8 @@
 7. Node 0, the imager, never crashes. Any or all of the others may.
 8. No run's total time is past its deadline, whatever crashes, stalls, is lost or is late. A run
    that gives up on its helpers still keeps rules 1 to 4.
-9. The nodes get the work done together. A lone node, README's example and runs with mild faults
-   never give up.
+9. The nodes get the work done together. A lone node and README's example never give up. Nor do runs
+   with mild faults, of up to 45 steps, 5 nodes and 5 slots.
 10. A survey is either refused before anything is printed, or gives exactly its uninterrupted image,
     whatever crashes, stalls or is lost.
 11. Putting what `--echoes` prints in place of a survey's `real` or `echo` lines gives the same
@@ -27,6 +27,8 @@
     then. Nothing is played back where no value is given.
 15. Sound moves at most one row or column a step, and never from one side to the other.
 16. For a survey with `raw` and `echo` lines, `--echoes` prints no value that I didn't give.
+17. When `--slots` is at least `--steps`, a run prints just what `--nodes 1` prints, with `--trace`
+    too, whatever its faults. Its options are still checked against the `--nodes` that I gave.
 
 ## Other rules
 - A forward step takes 10 ms on any node, and consuming one takes 20. A node does one at a time.

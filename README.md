@@ -143,7 +143,11 @@ It then finishes alone by the deadline, with the same image. At `--latency 1000`
 
 No helper is reported after that, even by `--trace`, but their work counts in the repeated steps.
 Nobody can foresee whether helpers will pay, so a run that gives up might have finished sooner had
-it kept them.
+it kept them. Mild faults never make a run of up to 45 steps, 5 nodes and 5 slots give up, but they
+can make a larger one. They are one crash or stall, up to 5% loss and a latency of 1 or 2.
+
+When `--slots` is at least `--steps`, helpers can't save time. Such a run leaves them unused, and
+prints just what `--nodes 1` prints, whatever its faults.
 
 ## How it works
 
@@ -203,6 +207,8 @@ The rules, each with where its proof stops:
   on a helper again. So a run that keeps its helpers ends by the deadline. One that gives up has
   exactly the lone time left, but that it ends in that time is only tested. The lone times come from
   a formula, and that they match real runs is only tested too.
+- **A slot for every step.** Such a run has no helpers. That its latency and faults then change
+  nothing in the report is only tested.
 - **The size.** No run starts on a size that's over the limits. That the limits themselves are
   allowed, and what a refusal says, are only tested.
 - **The counts.** The repeated steps are all the forward steps that any node computed, less the
@@ -213,8 +219,7 @@ The compiler also checks that the report can't depend on anything but the option
 
 **Only tested,** besides the above:
 - Runs finish under generated crashes, stalls and lost messages, even with the deadline taken away.
-- A lone node never gives up. Nor do runs of up to 45 steps, 5 nodes and 5 slots with mild faults:
-  one crash or stall, up to 5% loss and a latency of 1 or 2. Larger ones can (REVIEWS.md).
+- A lone node never gives up. Nor do runs of up to 45 steps, 5 nodes and 5 slots with mild faults.
 - Giving up is reported once, and no helper or helper's snapshot appears in the report after it.
 - A lone imager repeats the fewest steps possible, and helpers take away most of the waiting.
 - The formula behaves as a wave, and its image is brightest on the layers.

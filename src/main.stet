@@ -50,7 +50,8 @@ Options is cli.Cli {
 fn Options.setup(self) -> Setup {
   Setup {
     steps: @steps,
-    nodes: @nodes,
+    // With a slot for every step, the imager repeats nothing, so helpers could only delay it.
+    nodes: if @slots >= @steps { 1 } else { @nodes },
     slots: @slots,
     latency: @latency,
     seed: @seed,
@@ -79,11 +80,16 @@ fn run(options: Options, recording: Recording, print: fn([u8]) fails io.Error) u
     given.slots == options.slots and given.steps == options.steps
   }
 
+  // Helpers are left unused just when they can't save time.
+  claim before simulation.run(given, _, _) {
+    given.nodes == if given.slots < given.steps { options.nodes } else { 1 }
+  }
+
   claim before simulation.run(_, given, _) { given == recording }
 
   // No work starts on a size that's over the limits.
   claim before simulation.run(given, _, _) {
-    given.steps <= 100_000 and given.nodes <= 1000 and given.nodes * given.slots <= 20_000
+    given.steps <= 100_000 and options.nodes <= 1000 and options.nodes * given.slots <= 20_000
   }
 
   if options.echoes {

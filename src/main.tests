@@ -76,16 +76,15 @@ test "it says when it respaces, and why" with scenarios {
 test "it says when it gives up on the helpers, with or without --trace" with scenarios {
   with_tool(() => {
     trace = each("", " --trace")
-    lines = run_command("--steps 1 --nodes 2 --slots 1 --latency 5000{trace}").stdout
-      .lines()
-      .map(line => "{line}")
-    expect lines[0] == "1015 ms: gave up on the helpers with 1 step to go; finishing alone"
-    expect lines.count(line => line.contains("gave up")) == 1
+    lines = figures("--steps 2 --nodes 2 --slots 1 --latency 300{trace}")
+    expect lines.filter(line => line.contains("gave up"))
+      == ["1075 ms: gave up on the helpers with 1 step to go; finishing alone"]
+    expect lines[if trace == "" { 0 } else { 3 }].contains("gave up")
     expect lines.last_items(5) == [
-      "repeated steps  0",
-      "forward pass    1025 ms",
-      "waiting         0 ms",
-      "total time      1045 ms",
+      "repeated steps  3",
+      "forward pass    838 ms",
+      "waiting         227 ms",
+      "total time      1105 ms",
       "slots used      1 of 1 on the fullest node",
     ]
   })
@@ -93,16 +92,15 @@ test "it says when it gives up on the helpers, with or without --trace" with sce
 
 test "the largest latency doesn't hold a run up past its deadline" with scenarios {
   with_tool(() => {
-    output = run_command("--steps 2 --latency 2147483647").stdout
-    expect output.lines().filter(line => line[0] is not '|' | '+') == [
-      "1030 ms: gave up on the helpers with 2 steps to go; finishing alone",
+    expect figures("--steps 2 --slots 1 --latency 2147483647") == [
+      "1035 ms: gave up on the helpers with 2 steps to go; finishing alone",
       "checksum        57e5e0d576498399",
       "steps           2",
-      "repeated steps  0",
-      "forward pass    1050 ms",
-      "waiting         0 ms",
-      "total time      1090 ms",
-      "slots used      2 of 6 on the fullest node",
+      "repeated steps  1",
+      "forward pass    1055 ms",
+      "waiting         10 ms",
+      "total time      1105 ms",
+      "slots used      1 of 1 on the fullest node",
     ]
   })
 }
@@ -688,5 +686,13 @@ test "with a slot for every step, the options are still checked" with scenarios 
     wrong = each("--crash 5@5", "--crash 0@5", "--stall 5@5", "--nodes 34")
     result = run_command("--slots 600 {wrong}")
     expect result.exit_code == 2 and result.stdout == ""
+  })
+}
+
+test "with a slot for every step, the latency doesn't matter" with scenarios {
+  with_tool(() => {
+    expect run_command("--steps 2 --latency 2147483647") == run_command("--steps 2 --nodes 1")
+    expect run_command("--steps 1 --nodes 2 --slots 1 --latency 5000")
+      == run_command("--steps 1 --nodes 1 --slots 1")
   })
 }
