@@ -696,3 +696,19 @@ test "with a slot for every step, the latency doesn't matter" with scenarios {
       == run_command("--steps 1 --nodes 1 --slots 1")
   })
 }
+
+test "giving up doesn't interrupt an imager that was left alone with no snapshots" with scenarios {
+  with_tool(() => {
+    expect figures("--slots 300 --nodes 2 --crash 1@6000") == [
+      "6143 ms: node 1 went silent with 600 steps to go; kept 0 snapshots, and respaced for 300 slots",
+      "11500 ms: gave up on the helpers with 600 steps to go; finishing alone",
+      "checksum        a5f8cfa2be4935f4",
+      "steps           600",
+      "repeated steps  849",
+      "forward pass    12143 ms",
+      "waiting         3000 ms",
+      "total time      27143 ms",
+      "slots used      300 of 300 on the fullest node",
+    ]
+  })
+}
