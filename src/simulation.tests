@@ -38,6 +38,9 @@ fn Run.check(self, deadline: Int) {
   expect outcome.total_ms == consumed_by.last()
   expect outcome.total_ms <= deadline
   @check_giving_up(consumed_by, deadline)
+  if @left_with_nothing() is some((since, to_go)) {
+    expect outcome.total_ms <= since + lone_times(setup)[to_go]
+  }
 
   // A step takes 10 ms on any node, and the imager computes none while it's consuming.
   expect outcome.forward_ms >= setup.steps * 10
@@ -63,6 +66,20 @@ fn Run.check_giving_up(self, consumed_by: [Ms], deadline: Int) {
     expect event is :consumed(_)
       or (event is :rebuilding(node, _, source) and node == 0 and source.origin is not :peer(_))
   }
+}
+
+// If its last helper was benched with no snapshots kept, and none came back: when that was, and how
+// many steps were then to go.
+fn Run.left_with_nothing(self) -> (Ms, Size)? {
+  var helpers: Int = @setup.nodes - 1, found: (Ms, Size)? = none
+  for (now, event) in @events {
+    :respaced(change) = event else continue
+    if change.cause is :silent | :stalled { helpers -= 1 }
+    if change.cause is :returned { helpers += 1 }
+    found = if helpers == 0 and change.kept == 0 { (now, change.next_step) } else { none }
+  }
+
+  found
 }
 
 fn Run.respacings(self) -> List<(NodeId, Cause)> {
@@ -441,6 +458,23 @@ test "whenever it gives up, the rest takes no longer than its lone time" (
   }
 
   _ = with_leeway(setup, leeway).finish()
+}
+
+test "once it's left with nothing, giving up at any time changes nothing that the imager does" {
+  setup = Setup {
+    steps: 12,
+    nodes: 2,
+    slots: each(1, 3, 8),
+    crashes: [Outage { node: 1, start: 0 }],
+  }
+
+  undisturbed = without_deadline(setup).finish()
+  expect undisturbed.left_with_nothing() == (145, 12)
+  for leeway in 146..280 by 7 {
+    seen = with_leeway(setup, leeway).finish()
+    expect seen.gave_up()
+    expect seen.events.filter(((_, event)) => event is not :gave_up(_)) == undisturbed.events
+  }
 }
 
 test "a small run can give up at any millisecond" {
