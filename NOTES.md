@@ -29,6 +29,9 @@
 16. For a survey with `raw` and `echo` lines, `--echoes` prints no value that I didn't give.
 17. When `--slots` is at least `--steps`, a run prints just what `--nodes 1` prints, with `--trace`
     too, whatever its faults. Its options are still checked against the `--nodes` that I gave.
+18. If the last helper was benched with no snapshots kept, and none has come back since, giving up
+    doesn't interrupt the imager. It ends by the time of that bench plus the lone time for the steps
+    then to go. It still says that it gives up, and takes no helper back after that.
 
 ## Other rules
 - A forward step takes 10 ms on any node, and consuming one takes 20. A node does one at a time.
@@ -55,9 +58,9 @@
   snapshots are given up. The first bench lasts 24 heartbeats, and each is twice the last until the
   helper delivers a snapshot to the imager.
 - Respacing keeps the surviving snapshots, unless a long gap above them needs their slots.
-- On giving up, the imager keeps the step that it needs next, if it has that, and plans the rest
-  afresh. Its other snapshots can only be the source of its first stretch. So such a run often ends
-  right at its deadline.
+- On giving up, unless rule 18 applies, the imager keeps the step that it needs next, if it has
+  that, and plans the rest afresh. Its other snapshots can only be the source of its first stretch.
+  So such a run often ends right at its deadline, even if it was already alone.
 - Helpers learn that they've been given up on by the network, from orders to hold nothing. What they
   compute until then counts in the repeated steps, but `--trace` doesn't show it.
 - The lines about respacing and giving up write counts with commas, as in `2,000 steps to go`.

@@ -141,7 +141,11 @@ It then finishes alone by the deadline, with the same image. At `--latency 1000`
 
     21070 ms: gave up on the helpers with 600 steps to go; finishing alone
 
-No helper is reported after that, even by `--trace`, but their work counts in the repeated steps.
+If its last helper was benched with no snapshots kept, and none has come back since, the imager
+carries on uninterrupted, and ends by the time of that bench plus the lone time for the steps then to
+go. Otherwise it plans the remaining steps afresh.
+
+No helper is reported afterwards, even by `--trace`, but their work counts in the repeated steps.
 Nobody can foresee whether helpers will pay, so a run that gives up might have finished sooner had
 it kept them. Mild faults never make a run of up to 45 steps, 5 nodes and 5 slots give up, but they
 can make a larger one. They are one crash or stall, up to 5% loss and a latency of 1 or 2.
@@ -161,7 +165,8 @@ Node 0, the *imager*, runs the backward pass. The others are its *helpers*.
 - **A helper that goes silent or stalls** is benched, and the plan is respaced around the survivors
   (src/imager.stet, src/roster.stet). With no helpers left, the imager finishes alone.
 - **When only the lone time is left** before the deadline (src/deadline.stet), the imager benches
-  every helper, and plans the remaining steps as a lone node would from the start.
+  every helper, and plans the remaining steps as a lone node would from the start, unless it has
+  done that already.
 
 ## How sure it is
 
@@ -221,6 +226,7 @@ The compiler also checks that the report can't depend on anything but the option
 - Runs finish under generated crashes, stalls and lost messages, even with the deadline taken away.
 - A lone node never gives up. Nor do runs of up to 45 steps, 5 nodes and 5 slots with mild faults.
 - Giving up is reported once, and no helper or helper's snapshot appears in the report after it.
+- Giving up doesn't interrupt an imager that was left alone with no snapshots.
 - A lone imager repeats the fewest steps possible, and helpers take away most of the waiting.
 - The formula behaves as a wave, and its image is brightest on the layers.
 - A survey changes no line of the report but the image and its checksum, and `--harder` only the

@@ -27,6 +27,8 @@ pub type Imager {
   assignments: Map<NodeId, Assignment>,
   held: List<Size> = [],  // What its own slots had when it last looked.
   has_news: Bool = true,  // Whether the orders have to be worked out again.
+  // Whether its last helper was benched with no snapshots kept, and none has come back since.
+  has_started_over: Bool = false,
 }
   claim @plan.has_room() and @pass.next <= @plan.cursor
   // The snapshots are always spaced for just the helpers that aren't benched.
@@ -43,7 +45,7 @@ pub type Imager {
   claim every method {
     if old @has_given_up { @has_given_up }
   }
-  claim if @has_given_up {
+  claim if @has_given_up or @has_started_over {
     every node: NodeId { not @roster.has_active(node) }
   }
 
@@ -113,6 +115,7 @@ fn Imager.hear(edit self, helper: NodeId, status: Status, now: Ms, edit out: Out
 
   if @has_given_up or not @roster.hear(helper, status.sent_at, now) { return }
   if @roster.readmit(helper, now) {
+    @has_started_over = false
     @plan.set_helpers(@roster.active())
     @announce(helper, :returned, edit out)
   }
@@ -159,7 +162,9 @@ fn Imager.bench(edit self, helper: NodeId, cause: Cause, now: Ms, edit out: Outb
   claim if (old @roster).is_fresh(now) { @roster.is_fresh(now) }
 
   @roster.bench(helper, now)
-  @plan.set_helpers(@roster.active())
+  active = @roster.active()
+  @plan.set_helpers(active)
+  @has_started_over = active.is_empty() and @plan.known().is_empty()
   @announce(helper, cause, edit out)
 }
 
@@ -189,7 +194,8 @@ fn Imager.give_up_on_helpers(edit self, now: Ms, edit out: Outbox) {
     @roster.bench(helper, now)
   }
 
-  @plan.start_over_alone(@pass.next)
+  // If it's already partway through a lone node's plan, starting over would only repeat that work.
+  if not @has_started_over { @plan.start_over_alone(@pass.next) }
   @has_given_up = true
   @has_news = true
   out.events.push(:gave_up(@pass.next))
