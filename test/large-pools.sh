@@ -1,0 +1,20 @@
+#!/bin/sh
+# The largest pools finish in good time on a real clock. The limits are on seconds of processor
+# time, since the scripts run side by side.
+set -eu
+
+# TRACE is the cksum of every line that --trace prints, but for the image and its checksum.
+expect() {
+  seconds=$1 checksum=$2 trace=$3
+  shift 3
+  if ! (ulimit -t "$seconds"; exec "$PROGRAM" "$@" --trace > out); then
+    echo "$*: didn't finish in $seconds s"
+    exit 1
+  fi
+  grep -q "^checksum        $checksum$" out
+  test "$(grep -Ev '^([|+]|checksum)' out | cksum | cut -d ' ' -f 1)" = "$trace"
+}
+
+expect 93 3da06b28cc810803 2608417708 --steps 100000 --nodes 1 --slots 20000
+expect 177 be41170d559b663d 679919664 --steps 20000 --nodes 200 --slots 100
+expect 144 d1eee773f2eace78 2435690329 --steps 5000 --nodes 200 --slots 100 --loss 30
