@@ -19,6 +19,9 @@ data Mark { step: Size, holder: NodeId, room: SlotCount, stage: Stage = :waiting
 // The unplanned steps just above `base`. A mark in it would be inserted at `index`.
 data Gap { index: Size, base: Size, length: Size, room: SlotCount }
 
+// What's planned on one node.
+data Load { marks: Size = 0, steps_to_compute: Int = 0 }
+
 pub type Plan {
   pub readonly slots_per_node: Size,
   lenders: List<NodeId>,
@@ -271,21 +274,37 @@ fn Plan.choose_holder(self, gap: Gap, step: Size) -> NodeId {
 
   proof slots_add_up(@marks, @lenders, @slots_per_node)
   base_holder = @marks.get(gap.index - 1)?.holder
-  with_room = @lenders.filter(node => @free_slots(node) > 0)
+  if step - gap.base <= 2
+      and base_holder is some(node)
+      and @lenders.has(node)
+      and @free_slots(node) > 0 {
+    return node
+  }
+
+  loads = @loads()
+  with_room = @lenders.filter(node => loads[node].marks < @slots_per_node)
   prove not with_room.is_empty()  // So it never panics.
-  if step - gap.base <= 2 and base_holder is some(node) and with_room.has(node) { return node }
-  with_room.min_by(node => (@steps_to_compute(node), -@free_slots(node)))
+  with_room.min_by(node => (loads[node].steps_to_compute, loads[node].marks))
     else panic("a gap's room is backed by free slots")
 }
 
-fn Plan.steps_to_compute(self, node: NodeId) -> Int {
-  var total = 0
+// Each node's load, at its id.
+fn Plan.loads(self) -> List<Load> {
+  claim every node in @lenders { node < result.size }
+  claim every node, load in result { load.marks == count_on(@marks, node) }
+
+  var loads = List.filled(@last_lender() + 1, Load {})
   for index, mark in @marks {
-    if mark.holder == node and mark.stage is not :built { total += @gap(index).length + 1 }
+    edit load = loads[mark.holder]
+    load.marks += 1
+    if mark.stage is not :built { load.steps_to_compute += @gap(index).length + 1 }
   }
 
-  total
+  loads
 }
+
+// No node with a higher id has any marks.
+fn Plan.last_lender(self) -> NodeId { @lenders.max() else panic("there's always a lender") }
 
 // Once the imager has a copy of a step, the helper's slot is free again. Returns true if any of
 // this was news.
