@@ -48,7 +48,7 @@ pub type Holder {
   timing: Timing,
   model: Frozen<Scene>,
   slots: List<Slot> = [],
-  known: List<Location> = [],
+  known: Frozen<List<Location>> = Frozen.of([]),
   ordered_at: Ms = 0,
   fetch_times: Map<NodeId, Ms> = Map(),
   reported: Status? = none,

@@ -18,7 +18,7 @@ fn Bench.deliver(edit self, from: NodeId, take message: messages.Message) {
 }
 
 fn Bench.order(edit self, wanted: List<Size>, known: List<Location> = []) {
-  @deliver(imager_id, :orders(Orders { sent_at: @now, wanted, known }))
+  @deliver(imager_id, :orders(Orders { sent_at: @now, wanted, known: Frozen.of(known) }))
 }
 
 fn Bench.wait(edit self, ms: Ms) {
@@ -62,7 +62,7 @@ test "orders that were overtaken are ignored" {
   var bench = Bench(1)
   bench.wait(5)
   bench.order([1])
-  bench.deliver(imager_id, :orders(Orders { sent_at: 4, wanted: [], known: [] }))
+  bench.deliver(imager_id, :orders(Orders { sent_at: 4, wanted: [], known: Frozen.of([]) }))
   expect bench.holder.slots_in_use() == 1
 }
 

@@ -250,12 +250,19 @@ fn Imager.give_orders(edit self, is_heartbeat: Bool, now: Ms, edit out: Outbox) 
   claim every Holder.obey(_, orders, _, _) returned _ { @follows_plan(imager_id, orders) }
 
   @plan.update(@pass.next)
-  known = @plan.known()
+  known = Frozen.of(@plan.known())
   @holder.obey(Orders { sent_at: now, wanted: @plan.wanted_on(imager_id), known }, now, edit out)
+  if @assignments.is_empty() { return }
+
+  all_wanted = @plan.wanted_on_helpers()
   for helper, edit assignment in @assignments {
-    wanted = @plan.wanted_on(helper)
-    if is_heartbeat or wanted != assignment.keys() {
+    wanted: List<Size> = all_wanted.get(helper) else []
+    has_changed = wanted != assignment.keys()
+    if has_changed {
       assignment = Map.of(wanted, step => (step, assignment.get(step) else now))
+    }
+
+    if has_changed or is_heartbeat {
       out.send(imager_id, helper, :orders(Orders { sent_at: now, wanted, known }))
     }
   }

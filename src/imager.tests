@@ -104,12 +104,12 @@ test "news of a snapshot, and of its loss, changes the orders without waiting fo
 
   desk.hear(1, held: [first])
   desk.wait(1)
-  expect desk.last_orders(2).known == [Location { step: first, holder: 1 }]
+  expect desk.last_orders(2).known.value == [Location { step: first, holder: 1 }]
   expect desk.last_orders(2).wanted != []
 
   desk.hear(2, stalled_on: [1])
   desk.wait(1)
-  expect desk.last_orders(1).wanted == [] and desk.last_orders(2).known == []
+  expect desk.last_orders(1).wanted == [] and desk.last_orders(2).known.value == []
 }
 
 test "a step only counts as built in a status that follows the orders for it" {

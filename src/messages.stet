@@ -14,8 +14,9 @@ pub data Location { step: Size, holder: NodeId }
 
 pub data Orders {
   sent_at: Ms,
-  wanted: List<Size>,     // The steps that the node should hold, and no others.
-  known: List<Location>,  // The finished snapshots that it can build them from.
+  wanted: List<Size>,  // The steps that the node should hold, and no others.
+  // The finished snapshots that it can build them from. All the nodes share one list.
+  known: Frozen<List<Location>>,
 }
 
 pub data Status {

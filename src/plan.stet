@@ -363,9 +363,9 @@ pub spec fn Plan.is_listed_by(self, known: [Location]) -> Bool {
 pub fn Plan.known(self) -> List<Location> {
   claim @is_listed_by(result)
 
-  @marks
-    .filter(mark => mark.stage is :built)
-    .map(mark => Location { step: mark.step, holder: mark.holder })
+  @marks.filter_map(mark => {
+    if mark.stage is :built { Location { step: mark.step, holder: mark.holder } } else { none }
+  })
 }
 
 pub fn Plan.wanted_on(self, node: NodeId) -> List<Size> {
@@ -384,6 +384,17 @@ pub fn Plan.wanted_on(self, node: NodeId) -> List<Size> {
     invariant wanted.size <= @slots_per_node - count_on(@marks, node) + count_on(@marks[..at], node)
 
     if mark.holder == node and mark.stage is not :waiting { wanted.push(mark.step) }
+  }
+
+  wanted
+}
+
+// What's wanted on each helper, at its id, from one pass over the marks. Nothing is wanted on those
+// beyond the list's end.
+pub fn Plan.wanted_on_helpers(self) -> List<List<Size>> {
+  var wanted = List.filled(@last_lender() + 1, List<Size>())
+  for mark in @marks {
+    if mark.stage is not :waiting { wanted[mark.holder].push(mark.step) }
   }
 
   wanted
