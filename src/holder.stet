@@ -42,16 +42,25 @@ fn Slot.stalled_on(self, now: Ms, timing: Timing) -> NodeId? {
   if now - fetch.started_at > timing.patience() { fetch.from.holder } else { none }
 }
 
+fn finished_steps(slots: [Slot]) -> List<Size> {
+  slots.filter_map(slot => if slot.is_finished() { slot.target } else { none })
+}
+
 pub type Holder {
   pub readonly id: NodeId,
   pub readonly capacity: Size,
   timing: Timing,
   model: Frozen<Scene>,
   slots: List<Slot> = [],
+  // Where the slots are that its latest orders left unfinished. There are few of them, so each
+  // millisecond only looks at these.
+  busy: List<Size> = [],
   known: Frozen<List<Location>> = Frozen.of([]),
   ordered_at: Ms = 0,
   fetch_times: Map<NodeId, Ms> = Map(),
-  reported: Status? = none,
+  pub readonly last_held: List<Size> = [],  // Its finished steps when it last took stock.
+  needs_stocktaking: Bool = false,          // Whether those may have changed since.
+  reported_at: Ms? = none,
 }
   // No node exceeds its snapshot slots.
   claim @slots.size <= @capacity
@@ -60,6 +69,11 @@ pub type Holder {
   claim every slot in @slots {
     if slot.content is :awaited(fetch) { fetch.from.holder != @id }
   }
+
+  // What it keeps to save time is never out of date.
+  claim @busy.all(at => at < @slots.size)
+  claim every at, slot in @slots { slot.is_finished() or @busy.has(at) }
+  claim @needs_stocktaking or @last_held == finished_steps(@slots)
 
   // Whatever code starts a stretch, or starts one over, has to use the cheapest snapshot.
   claim every method {
@@ -79,7 +93,8 @@ pub fn Holder.slots_in_use(self) -> Size { @slots.size }
 pub fn Holder.snapshot(self, step: Size) -> read Snapshot? {
   claim if result is some(snapshot) { snapshot.step == step }
 
-  for slot in @slots {
+  // The latest slots are the likeliest to be asked for.
+  for slot in reverse @slots {
     if slot.content is :filled(snapshot) and snapshot.step == step { return snapshot }
   }
 
@@ -94,9 +109,22 @@ pub fn Holder.status(self, now: Ms) -> Status {
   Status {
     sent_at: now,
     ordered_at: @ordered_at,
-    held: @slots.filter_map(slot => if slot.is_finished() { slot.target } else { none }),
-    stalled_on: @slots.filter_map(slot => slot.stalled_on(now, @timing)),
+    held: finished_steps(@slots),
+    stalled_on: @stalled_on(now),
   }
+}
+
+pub fn Holder.stalled_on(self, now: Ms) -> List<NodeId> {
+  @busy.filter_map(at => @slots[at].stalled_on(now, @timing))
+}
+
+// Returns true if its finished steps have changed since the last call.
+pub fn Holder.take_stock(edit self) -> Bool {
+  claim @last_held == finished_steps(@slots) and result == (@last_held != old @last_held)
+
+  if not replace(edit @needs_stocktaking, false) { return false }
+  before = replace(edit @last_held, finished_steps(@slots))
+  before != @last_held
 }
 
 pub fn Holder.receive(edit self, take envelope: Envelope, now: Ms, edit out: Outbox) {
@@ -162,6 +190,13 @@ pub fn Holder.obey(edit self, orders: Orders, now: Ms, edit out: Outbox) {
       @slots.push(@start_stretch(stretch, now, edit out))
     }
   }
+
+  @busy.clear()
+  for at, slot in @slots {
+    if not slot.is_finished() { @busy.push(at) }
+  }
+
+  @needs_stocktaking = true
 }
 
 // A stretch for each wanted step that has no slot yet.
@@ -288,10 +323,11 @@ fn Holder.cheapest_source(self, target: Size) -> Source {
 
 fn Holder.accept(edit self, peer: NodeId, take snapshot: Snapshot, now: Ms) {
   from = Location { step: snapshot.step, holder: peer }
-  for at in 0..@slots.size {
+  for at in @busy {
     if @slots[at].content is :awaited(fetch) and fetch.from == from {
       @fetch_times[peer] = (@fetch_estimate(peer) + now - fetch.started_at) / 2
       @slots[at].content = :filled(snapshot)
+      @needs_stocktaking = true
       return
     }
   }
@@ -301,7 +337,8 @@ fn Holder.accept(edit self, peer: NodeId, take snapshot: Snapshot, now: Ms) {
 pub fn Holder.repeat_requests(edit self, now: Ms, edit out: Outbox) {
   claim out.envelopes.all(sent => sent.message is :fetch(_) or (old out.envelopes).has(sent))
 
-  for edit slot in @slots {
+  for at in @busy {
+    edit slot = @slots[at]
     if edit slot.content is :awaited(fetch) and now - fetch.asked_at >= @timing.heartbeat() {
       fetch.asked_at = now
       out.send(@id, fetch.from.holder, :fetch(fetch.from.step))
@@ -313,7 +350,7 @@ pub fn Holder.repeat_requests(edit self, now: Ms, edit out: Outbox) {
 pub fn Holder.work(edit self, edit out: Outbox) {
   claim out.steps_computed == old out.steps_computed + Snapshot.advance.calls.size
 
-  at = @slots.find_max_by(slot => (slot.needs_work(), slot.target)) else return
+  at = @busy.max_by(at => (@slots[at].needs_work(), @slots[at].target)) else return
   edit slot = @slots[at]
   if not slot.needs_work() { return }
   slot.worked_ms += 1
@@ -321,6 +358,7 @@ pub fn Holder.work(edit self, edit out: Outbox) {
     snapshot.advance()
     slot.worked_ms = 0
     out.steps_computed += 1
+    if slot.is_finished() { @needs_stocktaking = true }
   }
 }
 
@@ -328,12 +366,8 @@ pub fn Holder.work(edit self, edit out: Outbox) {
 pub fn Holder.tick(edit self, now: Ms, edit out: Outbox) {
   @work(edit out)
   @repeat_requests(now, edit out)
-  status = @status(now)
-  is_up_to_date = @reported is some(last)
-    and last.held == status.held
-    and now - last.sent_at < @timing.heartbeat()
-  if not is_up_to_date {
-    @reported = status
-    out.send(@id, imager_id, :status(status))
+  if @take_stock() or @reported_at is not some(last) or now - last >= @timing.heartbeat() {
+    @reported_at = now
+    out.send(@id, imager_id, :status(@status(now)))
   }
 }

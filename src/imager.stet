@@ -25,8 +25,8 @@ pub type Imager {
   roster: Roster,
   timing: Timing,
   assignments: Map<NodeId, Assignment>,
-  held: List<Size> = [],  // What its own slots had when it last looked.
-  has_news: Bool = true,  // Whether the orders have to be worked out again.
+  has_unnoted_steps: Bool = false,  // Whether the plan has yet to hear what its own slots have.
+  has_news: Bool = true,            // Whether the orders have to be worked out again.
   // Whether its last helper was benched with no snapshots kept, and none has come back since.
   has_started_over: Bool = false,
 }
@@ -202,7 +202,7 @@ fn Imager.give_up_on_helpers(edit self, now: Ms, edit out: Outbox) {
 
   // The new plan may order a step that's already in a slot, and can't wait for a heartbeat to hear
   // of that.
-  @held = []
+  @has_unnoted_steps = true
 }
 
 // One millisecond in the life of the imager.
@@ -224,11 +224,10 @@ pub fn Imager.tick(edit self, now: Ms, edit out: Outbox) {
   claim every Holder.obey(_, orders, _, _) returned _ { @follows_plan(imager_id, orders) }
 
   if @pass.is_finished() { return }
-  status = @holder.status(now)
   is_heartbeat = now % @timing.heartbeat() == 0
-  if status.held != @held or is_heartbeat {
-    @plan.note_held(imager_id, status.held)
-    @held = status.held
+  if @holder.take_stock() or @has_unnoted_steps or is_heartbeat {
+    @plan.note_held(imager_id, @holder.last_held)
+    @has_unnoted_steps = false
     @has_news = true
   }
 
@@ -237,7 +236,7 @@ pub fn Imager.tick(edit self, now: Ms, edit out: Outbox) {
   }
 
   while @roster.find_silent(now) is some(helper) { @bench(helper, :silent, now, edit out) }
-  @note_stalls(imager_id, status.stalled_on, now, edit out)
+  @note_stalls(imager_id, @holder.stalled_on(now), now, edit out)
   if replace(edit @has_news, false) { @give_orders(is_heartbeat, now, edit out) }
   @holder.repeat_requests(now, edit out)
   @work(edit out)
