@@ -1,5 +1,6 @@
 // The rules that every node follows to lend its slots: fill them with the steps that it's asked
 // for, each from the cheapest snapshot that it knows of, and give a copy to whoever asks.
+import bitset { BitSet }
 import ./messages { Envelope, Location, Orders, Outbox, Status, imager_id }
 import ./snapshot { Scene, Snapshot }
 import ./sources { NodeId, Source }
@@ -163,7 +164,7 @@ pub fn Holder.obey(edit self, orders: Orders, now: Ms, edit out: Outbox) {
   prove every stretch in stretches { @is_well_chosen(stretch.source, stretch.target, old @slots) }
 
   // A stretch whose source is no longer wanted takes over its slot.
-  wanted = Set.of(orders.wanted)
+  wanted = BitSet.of(orders.wanted)
   for stretch in stretches {
     invariant every slot in @slots { (old @slots).has(slot) or @starts_well(slot, old @slots) }
     invariant every target in orders.wanted {
@@ -209,7 +210,7 @@ fn Holder.choose_stretches(self, wanted: [Size]) -> List<Stretch> {
     @has_slot_for(target) or result.any(stretch => stretch.target == target)
   }
 
-  taken_on = Set.of(@slots.map(slot => slot.target))
+  taken_on = BitSet.of(@slots.map(slot => slot.target))
   var stretches = List<Stretch>()
   for target in wanted {
     if not taken_on.has(target) {
@@ -221,7 +222,7 @@ fn Holder.choose_stretches(self, wanted: [Size]) -> List<Stretch> {
 }
 
 // The slot that has this source, if it's no longer wanted for anything else.
-fn Holder.find_spare(self, source: Source, wanted: Set<Size>) -> Size? {
+fn Holder.find_spare(self, source: Source, wanted: BitSet) -> Size? {
   if source.origin is not :own_slot { return none }
   @slots.find_where(slot => slot.step() == source.step and not wanted.has(slot.target))
 }
@@ -308,17 +309,29 @@ fn Holder.fetch_estimate(self, peer: NodeId) -> Ms {
 fn Holder.cheapest_source(self, target: Size) -> Source {
   claim @is_well_chosen(result, target, @slots)
 
-  own = @slots.filter_map(slot => slot.step()
-    .map(step => Source { step, origin: :own_slot, fetch_ms: 0 }))
-  remote = @known.filter(place => place.holder != @id).map(place => {
-    Source {
-      step: place.step,
-      origin: :peer(place.holder),
-      fetch_ms: @fetch_estimate(place.holder),
-    }
-  })
+  var candidates = List<Source>()
+  if @latest_own_step(target) is some(step) {
+    candidates.push(Source { step, origin: :own_slot, fetch_ms: 0 })
+  }
 
-  sources.cheapest(own + remote, target)
+  for place in @known {
+    if place.holder != @id {
+      fetch_ms = @fetch_estimate(place.holder)
+      candidates.push(Source { step: place.step, origin: :peer(place.holder), fetch_ms })
+    }
+  }
+
+  sources.cheapest(candidates, target)
+}
+
+// Of its own snapshots at or below a target, only the latest can be the cheapest.
+fn Holder.latest_own_step(self, target: Size) -> Size? {
+  var latest: Size? = none
+  for slot in @slots {
+    if slot.step() is some(step) and step <= target { latest = max(step, latest else 0) }
+  }
+
+  latest
 }
 
 fn Holder.accept(edit self, peer: NodeId, take snapshot: Snapshot, now: Ms) {

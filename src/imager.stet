@@ -120,16 +120,26 @@ fn Imager.hear(edit self, helper: NodeId, status: Status, now: Ms, edit out: Out
     @announce(helper, :returned, edit out)
   }
 
-  if @plan.note_held(helper, @lasting_steps(helper, status)) { @has_news = true }
-  if @plan.note_losses(helper, status.held) { @announce(helper, :restarted, edit out) }
+  lasting = @lasting_steps(helper, status)
+  if @plan.note_held(helper, lasting) { @has_news = true }
+
+  // Most helpers have all that they were told to hold, and so can't have lost any of it.
+  if lasting.size < @assignment(helper).size and @plan.note_losses(helper, status.held) {
+    @announce(helper, :restarted, edit out)
+  }
+
   @note_stalls(helper, status.stalled_on, now, edit out)
+}
+
+fn Imager.assignment(self, helper: NodeId) -> read Assignment {
+  @assignments.get(helper) else panic("node {helper} isn't a helper")
 }
 
 // The steps in a status that its helper is going to keep. If a step was freed and then ordered
 // again, a copy from before that doesn't count, since the orders that free it may still be on their
 // way.
 fn Imager.lasting_steps(self, helper: NodeId, status: Status) -> List<Size> {
-  assignment = @assignments.get(helper) else panic("node {helper} isn't a helper")
+  assignment = @assignment(helper)
   status.held.filter(step => assignment.get(step) is some(since) and since <= status.ordered_at)
 }
 
@@ -225,10 +235,9 @@ pub fn Imager.tick(edit self, now: Ms, edit out: Outbox) {
 
   if @pass.is_finished() { return }
   is_heartbeat = now % @timing.heartbeat() == 0
-  if @holder.take_stock() or @has_unnoted_steps or is_heartbeat {
-    @plan.note_held(imager_id, @holder.last_held)
-    @has_unnoted_steps = false
-    @has_news = true
+  has_changed = @holder.take_stock()
+  if replace(edit @has_unnoted_steps, false) or has_changed or is_heartbeat {
+    if @plan.note_held(imager_id, @holder.last_held) { @has_news = true }
   }
 
   if not @has_given_up and @deadline.is_pressing(now, @pass.next) {
@@ -237,7 +246,10 @@ pub fn Imager.tick(edit self, now: Ms, edit out: Outbox) {
 
   while @roster.find_silent(now) is some(helper) { @bench(helper, :silent, now, edit out) }
   @note_stalls(imager_id, @holder.stalled_on(now), now, edit out)
-  if replace(edit @has_news, false) { @give_orders(is_heartbeat, now, edit out) }
+  if replace(edit @has_news, false) or (is_heartbeat and not @assignments.is_empty()) {
+    @give_orders(is_heartbeat, now, edit out)
+  }
+
   @holder.repeat_requests(now, edit out)
   @work(edit out)
 }

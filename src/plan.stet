@@ -189,8 +189,7 @@ fn Plan.free_consumed(edit self, cursor: Size) {
   claim @has_room() and @cursor == cursor and @lenders == old @lenders
 
   @cursor = cursor
-  @marks.retain(mark => mark.step <= cursor)
-  proof kept_marks_are_a_prefix(old @marks, cursor)
+  @marks.truncate(@marks.partition_point(mark => mark.step <= cursor))
 }
 
 fn Plan.order_ready_marks(edit self) {
@@ -320,9 +319,10 @@ pub fn Plan.note_held(edit self, node: NodeId, held: [Size]) -> ignorable Bool {
     }
   }
 
-  held_steps = Set.of(held)
-  var is_news = false
-  for index in 0..@marks.size {
+  var is_news = false, guess: Size = 0
+  for step in held {
+    index = @find_mark(step, guess) else continue
+    guess = index + 1
     mark = @marks[index]
     is_awaited = if mark.holder == node {
       mark.stage is :ordered
@@ -330,15 +330,25 @@ pub fn Plan.note_held(edit self, node: NodeId, held: [Size]) -> ignorable Bool {
       node == imager_id and mark.stage is not :waiting
     }
 
-    if is_awaited
-        and held_steps.has(mark.step)
-        and (mark.holder == node or @can_imager_keep(mark)) {
+    if is_awaited and (mark.holder == node or @can_imager_keep(mark)) {
       @marks[index] = Mark { ..mark, holder: node, stage: :built }
       is_news = true
     }
   }
 
   is_news
+}
+
+// A node's steps mostly come in runs, so a good guess saves the search.
+fn Plan.find_mark(self, step: Size, guess: Size) -> Size? {
+  claim match result {
+    some(index) => @marks.get(index)?.step == step
+    none => @marks.all(mark => mark.step != step)
+  }
+
+  if @marks.get(guess)?.step == step { return guess }
+  index = @marks.partition_point(mark => mark.step < step)
+  if @marks.get(index)?.step == step { index } else { none }
 }
 
 // Its last slot is for the step that it needs next.

@@ -14,14 +14,3 @@ proof fn slots_add_up(marks: [Mark], nodes: [NodeId], slots: Int) {
     slots_add_up(marks, others, slots)
   }
 }
-
-proof fn kept_marks_are_a_prefix(marks: [Mark], cursor: Int) {
-  require ascends(marks)
-  decreases marks.size
-
-  spec kept = marks.filter(mark => mark.step <= cursor)
-  claim kept == marks[..kept.size]
-  claim every index in kept.size..marks.size { marks[index].step > cursor }
-
-  if marks.size > 0 { kept_marks_are_a_prefix(marks[..marks.size - 1], cursor) }
-}
