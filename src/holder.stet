@@ -43,8 +43,43 @@ fn Slot.stalled_on(self, now: Ms, timing: Timing) -> NodeId? {
   if now - fetch.started_at > timing.patience() { fetch.from.holder } else { none }
 }
 
+// It's waiting for a snapshot that's no longer where it was.
+fn Slot.is_stranded(self, known: [Location]) -> Bool {
+  @content is :awaited(fetch) and not known.has(fetch.from)
+}
+
 fn finished_steps(slots: [Slot]) -> List<Size> {
   slots.filter_map(slot => if slot.is_finished() { slot.target } else { none })
+}
+
+// A node may have thousands of slots, but few are unfinished. This saves going through them all.
+data SlotIndex {
+  targets: BitSet = BitSet(),
+  busy: List<Size> = [],  // The position of each slot that may be unfinished, in order.
+}
+
+spec fn SlotIndex.describes(self, slots: [Slot]) -> Bool {
+  has_targets = every step: Size { @targets.has(step) == slots.any(slot => slot.target == step) }
+  has_unfinished = every at, slot in slots { slot.holds(slot.target) or @busy.has(at) }
+  has_targets and has_unfinished and @busy.all(at => at < slots.size)
+}
+
+fn SlotIndex.of(slots: [Slot]) -> SlotIndex {
+  claim result.describes(slots)
+
+  var index = SlotIndex {}
+  for at, slot in slots {
+    invariant index.describes(slots[..at])
+
+    index.add(at, slot)
+  }
+
+  index
+}
+
+fn SlotIndex.add(edit self, at: Size, slot: Slot) {
+  @targets.add(slot.target)
+  if not slot.is_finished() { @busy.push(at) }
 }
 
 pub type Holder {
@@ -53,9 +88,7 @@ pub type Holder {
   timing: Timing,
   model: Frozen<Scene>,
   slots: List<Slot> = [],
-  // Where the slots are that its latest orders left unfinished. There are few of them, so each
-  // millisecond only looks at these.
-  busy: List<Size> = [],
+  index: SlotIndex = SlotIndex {},
   known: Frozen<List<Location>> = Frozen.of([]),
   ordered_at: Ms = 0,
   fetch_times: Map<NodeId, Ms> = Map(),
@@ -72,8 +105,7 @@ pub type Holder {
   }
 
   // What it keeps to save time is never out of date.
-  claim @busy.all(at => at < @slots.size)
-  claim every at, slot in @slots { slot.is_finished() or @busy.has(at) }
+  claim @index.describes(@slots)
   claim @needs_stocktaking or @last_held == finished_steps(@slots)
 
   // Whatever code starts a stretch, or starts one over, has to use the cheapest snapshot.
@@ -93,6 +125,10 @@ pub fn Holder.slots_in_use(self) -> Size { @slots.size }
 
 pub fn Holder.snapshot(self, step: Size) -> read Snapshot? {
   claim if result is some(snapshot) { snapshot.step == step }
+
+  if not @index.targets.has(step) and @index.busy.all(at => @slots[at].step() != step) {
+    return none
+  }
 
   // The latest slots are the likeliest to be asked for.
   for slot in reverse @slots {
@@ -116,7 +152,7 @@ pub fn Holder.status(self, now: Ms) -> Status {
 }
 
 pub fn Holder.stalled_on(self, now: Ms) -> List<NodeId> {
-  @busy.filter_map(at => @slots[at].stalled_on(now, @timing))
+  @index.busy.filter_map(at => @slots[at].stalled_on(now, @timing))
 }
 
 // Returns true if its finished steps have changed since the last call.
@@ -124,6 +160,7 @@ pub fn Holder.take_stock(edit self) -> Bool {
   claim @last_held == finished_steps(@slots) and result == (@last_held != old @last_held)
 
   if not replace(edit @needs_stocktaking, false) { return false }
+  @index.busy.retain(at => not @slots[at].is_finished())
   before = replace(edit @last_held, finished_steps(@slots))
   before != @last_held
 }
@@ -156,8 +193,10 @@ pub fn Holder.obey(edit self, orders: Orders, now: Ms, edit out: Outbox) {
   @ordered_at = orders.sent_at
   @known = orders.known
 
-  // A fetch starts over if its snapshot is no longer where it was.
-  @slots.retain(slot => slot.content is not :awaited(fetch) or orders.known.has(fetch.from))
+  // A stranded fetch starts over.
+  if @index.busy.any(at => @slots[at].is_stranded(orders.known)) {
+    @free(slot => slot.is_stranded(orders.known))
+  }
 
   // The sources are chosen before any snapshot is freed, since that one may be the cheapest.
   stretches = @choose_stretches(orders.wanted)
@@ -174,10 +213,12 @@ pub fn Holder.obey(edit self, orders: Orders, now: Ms, edit out: Outbox) {
     if not @has_taken_on(stretch.target) and @find_spare(stretch.source, wanted) is some(at) {
       out.events.push(:rebuilding(@id, stretch.target, stretch.source))
       @slots[at].target = stretch.target
+      @index = SlotIndex.of(@slots)
+      @needs_stocktaking = true
     }
   }
 
-  @slots.retain(slot => wanted.has(slot.target))
+  if not wanted.has_all(@index.targets) { @free(slot => not wanted.has(slot.target)) }
   for at, stretch in stretches {
     invariant if orders.wanted.size <= @capacity {
       every target in orders.wanted {
@@ -188,15 +229,17 @@ pub fn Holder.obey(edit self, orders: Orders, now: Ms, edit out: Outbox) {
 
     proof pigeonhole(@slots, slot => slot.target, orders.wanted)
     if @slots.size < @capacity and not @has_taken_on(stretch.target) {
-      @slots.push(@start_stretch(stretch, now, edit out))
+      slot = @start_stretch(stretch, now, edit out)
+      if slot.is_finished() { @needs_stocktaking = true }
+      @index.add(@slots.size, slot)
+      @slots.push(slot)
     }
   }
+}
 
-  @busy.clear()
-  for at, slot in @slots {
-    if not slot.is_finished() { @busy.push(at) }
-  }
-
+fn Holder.free(edit self, is_freed: fn(Slot) -> Bool) {
+  @slots.retain(slot => not is_freed(slot))
+  @index = SlotIndex.of(@slots)
   @needs_stocktaking = true
 }
 
@@ -210,10 +253,9 @@ fn Holder.choose_stretches(self, wanted: [Size]) -> List<Stretch> {
     @has_slot_for(target) or result.any(stretch => stretch.target == target)
   }
 
-  taken_on = BitSet.of(@slots.map(slot => slot.target))
   var stretches = List<Stretch>()
   for target in wanted {
-    if not taken_on.has(target) {
+    if not @has_taken_on(target) {
       stretches.push(Stretch { target, source: @cheapest_source(target) })
     }
   }
@@ -227,7 +269,7 @@ fn Holder.find_spare(self, source: Source, wanted: BitSet) -> Size? {
   @slots.find_where(slot => slot.step() == source.step and not wanted.has(slot.target))
 }
 
-fn Holder.has_taken_on(self, step: Size) -> Bool { @slots.any(slot => slot.target == step) }
+fn Holder.has_taken_on(self, step: Size) -> Bool { @index.targets.has(step) }
 
 pub spec fn Holder.has_slot_for(self, step: Int) -> Bool { @slots.any(slot => slot.target == step) }
 
@@ -336,7 +378,7 @@ fn Holder.latest_own_step(self, target: Size) -> Size? {
 
 fn Holder.accept(edit self, peer: NodeId, take snapshot: Snapshot, now: Ms) {
   from = Location { step: snapshot.step, holder: peer }
-  for at in @busy {
+  for at in @index.busy {
     if @slots[at].content is :awaited(fetch) and fetch.from == from {
       @fetch_times[peer] = (@fetch_estimate(peer) + now - fetch.started_at) / 2
       @slots[at].content = :filled(snapshot)
@@ -350,7 +392,7 @@ fn Holder.accept(edit self, peer: NodeId, take snapshot: Snapshot, now: Ms) {
 pub fn Holder.repeat_requests(edit self, now: Ms, edit out: Outbox) {
   claim out.envelopes.all(sent => sent.message is :fetch(_) or (old out.envelopes).has(sent))
 
-  for at in @busy {
+  for at in @index.busy {
     edit slot = @slots[at]
     if edit slot.content is :awaited(fetch) and now - fetch.asked_at >= @timing.heartbeat() {
       fetch.asked_at = now
@@ -363,7 +405,7 @@ pub fn Holder.repeat_requests(edit self, now: Ms, edit out: Outbox) {
 pub fn Holder.work(edit self, edit out: Outbox) {
   claim out.steps_computed == old out.steps_computed + Snapshot.advance.calls.size
 
-  at = @busy.max_by(at => (@slots[at].needs_work(), @slots[at].target)) else return
+  at = @index.busy.max_by(at => (@slots[at].needs_work(), @slots[at].target)) else return
   edit slot = @slots[at]
   if not slot.needs_work() { return }
   slot.worked_ms += 1

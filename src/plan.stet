@@ -152,8 +152,13 @@ fn Plan.is_alone(self) -> Bool { @lenders == [imager_id] }
 
 fn Plan.is_lent(self, mark: Mark) -> Bool { mark.holder != imager_id or @is_alone() }
 
-fn Plan.free_slots(self, node: NodeId) -> Size {
-  @slots_per_node - @marks.count(mark => mark.holder == node)
+fn Plan.free_slots(self, node: NodeId) -> Size { @slots_per_node - @marks_on(node) }
+
+fn Plan.marks_on(self, node: NodeId) -> Size {
+  claim result == count_on(@marks, node)
+
+  if node == imager_id and @is_alone() { return @marks.size }
+  @marks.count(mark => mark.holder == node)
 }
 
 // The gap below the mark at this index, or above the last mark.
@@ -216,7 +221,7 @@ fn Plan.gap_to_split(self) -> Gap? {
   }
 
   proof slots_add_up(@marks, @lenders, @slots_per_node)
-  var lent_below = @marks.count(mark => @is_lent(mark))
+  var lent_below = @marks.size - if @is_alone() { 0 } else { @marks_on(imager_id) }
   prove lent_below == count_among(@marks, @lenders)
   if lent_below == @total_slots() { return none }
 
