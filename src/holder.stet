@@ -189,6 +189,8 @@ pub fn Holder.obey(edit self, orders: Orders, now: Ms, edit out: Outbox) {
     every target in orders.wanted { @has_slot_for(target) }
   }
 
+  claim out.envelopes.all(sent => sent.message is :fetch(_) or (old out.envelopes).has(sent))
+
   if orders.sent_at < @ordered_at { return }
   @ordered_at = orders.sent_at
   @known = orders.known
@@ -220,6 +222,8 @@ pub fn Holder.obey(edit self, orders: Orders, now: Ms, edit out: Outbox) {
 
   if not wanted.has_all(@index.targets) { @free(slot => not wanted.has(slot.target)) }
   for at, stretch in stretches {
+    invariant @slots.all(slot => orders.wanted.has(slot.target))
+    invariant every slot in @slots { (old @slots).has(slot) or @starts_well(slot, old @slots) }
     invariant if orders.wanted.size <= @capacity {
       every target in orders.wanted {
         @has_slot_for(target)
@@ -238,6 +242,9 @@ pub fn Holder.obey(edit self, orders: Orders, now: Ms, edit out: Outbox) {
 }
 
 fn Holder.free(edit self, is_freed: fn(Slot) -> Bool) {
+  claim every slot in @slots { (old @slots).has(slot) and not is_freed(slot) }
+  claim every slot in old @slots { is_freed(slot) or @slots.has(slot) }
+
   @slots.retain(slot => not is_freed(slot))
   @index = SlotIndex.of(@slots)
   @needs_stocktaking = true
@@ -351,23 +358,29 @@ fn Holder.fetch_estimate(self, peer: NodeId) -> Ms {
 fn Holder.cheapest_source(self, target: Size) -> Source {
   claim @is_well_chosen(result, target, @slots)
 
-  var candidates = List<Source>()
-  if @latest_own_step(target) is some(step) {
-    candidates.push(Source { step, origin: :own_slot, fetch_ms: 0 })
+  own: List<Source> = match @latest_own_step(target) {
+    some(step) => [Source { step, origin: :own_slot, fetch_ms: 0 }]
+    none => []
   }
 
-  for place in @known {
-    if place.holder != @id {
-      fetch_ms = @fetch_estimate(place.holder)
-      candidates.push(Source { step: place.step, origin: :peer(place.holder), fetch_ms })
+  remote = @known.filter(place => place.holder != @id).map(place => {
+    Source {
+      step: place.step,
+      origin: :peer(place.holder),
+      fetch_ms: @fetch_estimate(place.holder),
     }
-  }
+  })
 
-  sources.cheapest(candidates, target)
+  sources.cheapest(own + remote, target)
 }
 
 // Of its own snapshots at or below a target, only the latest can be the cheapest.
 fn Holder.latest_own_step(self, target: Size) -> Size? {
+  claim if result is some(step) { step <= target and @slots.any(slot => slot.step() == step) }
+  claim every slot in @slots {
+    if slot.step() is some(step) and step <= target { result is some(latest) and step <= latest }
+  }
+
   var latest: Size? = none
   for slot in @slots {
     if slot.step() is some(step) and step <= target { latest = max(step, latest else 0) }

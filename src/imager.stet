@@ -33,6 +33,7 @@ pub type Imager {
   claim @plan.has_room() and @pass.next <= @plan.cursor
   // The snapshots are always spaced for just the helpers that aren't benched.
   claim every node: NodeId { @plan.relies_on(node) == @roster.has_active(node) }
+  claim not @assignments.has(imager_id)
   claim @plan.slots_per_node == @holder.capacity
   claim @pass.next > 0 or @consuming_ms == 0
   claim every method {
@@ -57,7 +58,11 @@ pub spec fn Imager.elapsed_ms(self) -> Int {
 // They tell of every snapshot that the plan has built, and fit in a node's slots.
 spec fn Imager.follows_plan(self, node: NodeId, orders: Orders) -> Bool {
   @plan.is_listed_by(orders.known)
-    and orders.wanted == @plan.wanted_on(node)
+    and if node == imager_id {
+      orders.wanted == @plan.wanted_on(node)
+    } else {
+      orders.wanted == @plan.under_way_on(node)
+    }
     and orders.wanted.size <= @holder.capacity
 }
 
@@ -246,10 +251,8 @@ pub fn Imager.tick(edit self, now: Ms, edit out: Outbox) {
 
   while @roster.find_silent(now) is some(helper) { @bench(helper, :silent, now, edit out) }
   @note_stalls(imager_id, @holder.stalled_on(now), now, edit out)
-  if replace(edit @has_news, false) or (is_heartbeat and not @assignments.is_empty()) {
-    @give_orders(is_heartbeat, now, edit out)
-  }
-
+  is_reminder_due = is_heartbeat and not @assignments.is_empty()
+  if replace(edit @has_news, false) or is_reminder_due { @give_orders(is_heartbeat, now, edit out) }
   @holder.repeat_requests(now, edit out)
   @work(edit out)
 }
@@ -267,7 +270,12 @@ fn Imager.give_orders(edit self, is_heartbeat: Bool, now: Ms, edit out: Outbox) 
 
   all_wanted = @plan.wanted_on_helpers()
   for helper, edit assignment in @assignments {
+    invariant @sends_plan(old out, out)
+
     wanted: List<Size> = all_wanted.get(helper) else []
+    prove helper != imager_id
+    prove wanted == @plan.under_way_on(helper)
+    prove wanted.size <= @holder.capacity
     has_changed = wanted != assignment.keys()
     if has_changed {
       assignment = Map.of(wanted, step => (step, assignment.get(step) else now))

@@ -118,6 +118,13 @@ spec fn count_early(marks: [Mark], cursor: Int) -> Int {
 
 spec fn count_on(marks: [Mark], node: NodeId) -> Int { marks.count(mark => mark.holder == node) }
 
+// The steps that are ordered or built on a node.
+pub spec fn Plan.under_way_on(self, node: NodeId) -> [Size] { steps_on(@marks, node) }
+
+spec fn steps_on(marks: [Mark], node: Int) -> [Size] {
+  marks.filter(mark => mark.holder == node and mark.stage is not :waiting).map(mark => mark.step)
+}
+
 // The imager keeps its own slots for the steps that it's about to consume, unless it's alone.
 fn lenders_among(helpers: [NodeId]) -> List<NodeId> {
   if helpers.is_empty() { [imager_id] } else { helpers }
@@ -325,7 +332,13 @@ pub fn Plan.note_held(edit self, node: NodeId, held: [Size]) -> ignorable Bool {
   }
 
   var is_news = false, guess: Size = 0
-  for step in held {
+  for at, step in held {
+    invariant @marks.size == old @marks.size and every place, had in old @marks {
+      is_reported = had.stage is :ordered and had.holder == node and held[..at].has(had.step)
+      @marks[place].step == had.step
+        and (@marks[place].stage is :built or (@marks[place] == had and not is_reported))
+    }
+
     index = @find_mark(step, guess) else continue
     guess = index + 1
     mark = @marks[index]
@@ -393,10 +406,12 @@ pub fn Plan.wanted_on(self, node: NodeId) -> List<Size> {
   }
 
   claim if node == imager_id and @is_next_built() { result.has(@cursor) }
+  claim if node != imager_id { result == @under_way_on(node) }
 
   var wanted = if node == imager_id { @steps_to_prefetch() } else { List<Size>() }
   for at, mark in @marks {
     invariant wanted.size <= @slots_per_node - count_on(@marks, node) + count_on(@marks[..at], node)
+    invariant if node != imager_id { wanted == steps_on(@marks[..at], node) }
 
     if mark.holder == node and mark.stage is not :waiting { wanted.push(mark.step) }
   }
@@ -407,8 +422,15 @@ pub fn Plan.wanted_on(self, node: NodeId) -> List<Size> {
 // What's wanted on each helper, at its id, from one pass over the marks. Nothing is wanted on those
 // beyond the list's end.
 pub fn Plan.wanted_on_helpers(self) -> List<List<Size>> {
+  claim every helper: NodeId { (result.get(helper) else []) == @under_way_on(helper) }
+
+  claim result.all(steps => steps.size <= @slots_per_node)
+
   var wanted = List.filled(@last_lender() + 1, List<Size>())
-  for mark in @marks {
+  for at, mark in @marks {
+    invariant every node, steps in wanted { steps == steps_on(@marks[..at], node) }
+    invariant every node, steps in wanted { steps.size <= count_on(@marks[..at], node) }
+
     if mark.stage is not :waiting { wanted[mark.holder].push(mark.step) }
   }
 
