@@ -51,14 +51,22 @@ This crashes node 2 at 8,000 ms of simulated time, and stalls what node 3 sends 
 exits with 2 for a larger size, a wrong option or a refused survey, and 3 if its output couldn't be
 written.
 
-Some runs within those limits still take very long on a real clock, since every simulated
-millisecond is played on every node. 100,000 steps take about 20 s and 75 MB by default, but:
+On a real clock, 100,000 steps take about 12 s and 75 MB by default. Each of these takes 15 to 30 s:
+
+    tmp/main --steps 5000 --nodes 200 --slots 100 --loss 30
+    tmp/main --steps 20000 --nodes 200 --slots 100
+    tmp/main --steps 100000 --nodes 1 --slots 20000
+
+20,000 slots in use take 1.1 GB. Some runs within the limits are still slow:
 - **Many steps with one slot** grow with the square of the steps. On one node, or after giving up on
-  the helpers, 3,000 take over a minute, so 100,000 would take about a day. Two slots would take
-  several minutes.
-- **Many slots in use:** 20,000 steps with a slot for each take about a minute and 1.1 GB.
-- **Many nodes:** `--nodes 1000 --slots 20` takes about two minutes with `--steps 5000` or with
-  `--loss 40`, and far longer with more steps.
+  the helpers, 3,000 take most of a minute, so 100,000 would take over half a day. Two slots would
+  take several minutes.
+- **Helpers with thousands of slots each,** since every order and status lists all of a node's
+  steps. `--steps 100000 --nodes 2 --slots 10000` takes minutes.
+- **Many steps on many nodes,** since every simulated millisecond is played on every node.
+  `--steps 100000 --nodes 1000 --slots 20` takes minutes.
+- **Many steps in a large pool with heavy loss,** since each respacing plans the whole pool again.
+  `--steps 20000 --nodes 200 --slots 100 --loss 30` takes many minutes.
 
 ## Your own survey
 
@@ -231,6 +239,7 @@ The compiler also checks that the report can't depend on anything but the option
 - The formula behaves as a wave, and its image is brightest on the layers.
 - A survey changes no line of the report but the image and its checksum, and `--harder` only the
   picture.
+- How long large pools take on a real clock.
 - The network's delays and faults, and the time that a forward step takes.
 - That the options are read correctly and the results are printed as they are.
 

@@ -1,5 +1,9 @@
 # Reviews
 
+Bugs 1 and 3 below have since been fixed, and so have the invented receivers, the slow run with
+20,000 slots and the lone imager that started over. For bug 2, a run with a slot for every step no
+longer uses helpers, and the promise about mild faults now has a limit (README.md).
+
 ## 2027-01-08, at 6241959
 Two bugs. Neither comes from the `raw` line, which did all that its ticket asks.
 
