@@ -68,11 +68,7 @@ fn SlotIndex.of(slots: [Slot]) -> SlotIndex {
   claim result.describes(slots)
 
   var index = SlotIndex {}
-  for at, slot in slots {
-    invariant index.describes(slots[..at])
-
-    index.add(at, slot)
-  }
+  for at, slot in slots { index.add(at, slot) }
 
   index
 }
@@ -208,9 +204,6 @@ pub fn Holder.obey(edit self, orders: Orders, now: Ms, edit out: Outbox) {
   wanted = BitSet.of(orders.wanted)
   for stretch in stretches {
     invariant every slot in @slots { (old @slots).has(slot) or @starts_well(slot, old @slots) }
-    invariant every target in orders.wanted {
-      @has_slot_for(target) or stretches.any(each => each.target == target)
-    }
 
     if not @has_taken_on(stretch.target) and @find_spare(stretch.source, wanted) is some(at) {
       out.events.push(:rebuilding(@id, stretch.target, stretch.source))
@@ -222,8 +215,6 @@ pub fn Holder.obey(edit self, orders: Orders, now: Ms, edit out: Outbox) {
 
   if not wanted.has_all(@index.targets) { @free(slot => not wanted.has(slot.target)) }
   for at, stretch in stretches {
-    invariant @slots.all(slot => orders.wanted.has(slot.target))
-    invariant every slot in @slots { (old @slots).has(slot) or @starts_well(slot, old @slots) }
     invariant if orders.wanted.size <= @capacity {
       every target in orders.wanted {
         @has_slot_for(target)

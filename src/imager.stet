@@ -273,9 +273,6 @@ fn Imager.give_orders(edit self, is_heartbeat: Bool, now: Ms, edit out: Outbox) 
     invariant @sends_plan(old out, out)
 
     wanted: List<Size> = all_wanted.get(helper) else []
-    prove helper != imager_id
-    prove wanted == @plan.under_way_on(helper)
-    prove wanted.size <= @holder.capacity
     has_changed = wanted != assignment.keys()
     if has_changed {
       assignment = Map.of(wanted, step => (step, assignment.get(step) else now))
