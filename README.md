@@ -239,7 +239,8 @@ The compiler also checks that the report can't depend on anything but the option
 - The formula behaves as a wave, and its image is brightest on the layers.
 - A survey changes no line of the report but the image and its checksum, and `--harder` only the
   picture.
-- How long large pools take on a real clock.
+- How long large pools take on a real clock. The three runs under "Running it" are in
+  slow/large-pools.sh, which has to be run by hand.
 - The network's delays and faults, and the time that a forward step takes.
 - That the options are read correctly and the results are printed as they are.
 

@@ -1,6 +1,6 @@
 #!/bin/sh
-# The largest pools finish in good time on a real clock. The limits are on seconds of processor
-# time, since the scripts run side by side.
+# The largest pools finish in good time on a real clock. This takes about a minute, so run it by
+# hand, from an empty folder, with the built program's path in PROGRAM.
 set -eu
 
 # TRACE is the cksum of every line that --trace prints, but for the image and its checksum.
