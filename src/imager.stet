@@ -249,6 +249,9 @@ pub fn Imager.tick(edit self, now: Ms, edit out: Outbox) {
     @give_up_on_helpers(now, edit out)
   }
 
+  // This step keeps the claim about giving up quick to prove.
+  prove @has_given_up or now + @deadline.lone_ms[old @pass.next] < @deadline.at
+
   while @roster.find_silent(now) is some(helper) { @bench(helper, :silent, now, edit out) }
   @note_stalls(imager_id, @holder.stalled_on(now), now, edit out)
   is_reminder_due = is_heartbeat and not @assignments.is_empty()
