@@ -194,13 +194,15 @@ test "the imager isn't given more steps than it has slots, whatever it says that
   expect rehearsal.plan.wanted_on(imager_id).has(8)
 }
 
+// The command stops at 20,000 slots in all, so no user can reach the pools of the next two tests.
+// A Plan has no such limit, and they check that its arithmetic doesn't depend on one.
 test "the helpers' slots can add up to more than any list could hold" {
   var rehearsal = Rehearsal(9, slots: 1 << 55, nodes: 4)
   rehearsal.run_to(0)
   expect rehearsal.steps_computed == 9
 }
 
-// Two counts of 31 bits can make a pool of nearly 2^62 slots, and so can these.
+// Up to 2^56 slots on each of 64 helpers make a pool of 2^62, about the most that a Setup can have.
 type Plenty = Size where it >= 20
 type Helpers = Int where 1 <= it <= 64
 

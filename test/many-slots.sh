@@ -1,6 +1,6 @@
 #!/bin/sh
 # With a slot for every step, the time should grow with steps × slots, and no faster. This takes
-# about 10 s, where growing with steps × slots × slots would take over 150.
+# under 2 s. The limit is there to catch growth with steps × slots × slots, which took over 150 s.
 set -eu
 
 timeout 90 "$PROGRAM" --steps 6000 --slots 6000 --nodes 1 > uninterrupted

@@ -1,5 +1,7 @@
 #!/bin/sh
 # Raw recordings from a few receivers, one of which was switched off early, with Windows line ends.
+# They're of a hard sill in row 17. With `real 17 17 20 59 100` in place of the echo lines below,
+# `--steps 90 --echoes` prints the same values for these columns.
 set -eu
 
 awk '{ printf "%s\r\n", $0 }' > sparse.txt <<END
