@@ -3,6 +3,7 @@ import codec
 import sha256
 import server/scenarios { CommandResult, run_command, write_file }
 import ./backward { uninterrupted_image }
+import ./command/printout { Printout, printout_of }
 import ./recording { built_in_recording }
 import ./snapshot { Scene, Snapshot }
 import ./wave { Column, Stiffness, surface }
@@ -11,19 +12,18 @@ fn with_tool(scene: fn()) { scenarios.run(main, autostart: false, scene) }
 
 test "it draws the image in a frame" with scenarios {
   with_tool(() => {
-    lines = run_command("--steps 60").stdout.lines().map(line => "{line}")
-    expect lines[..22].all(line => line.size == 66)
-    expect lines[0].starts_with("+--") and lines[21] == lines[0]
-    expect lines[1..21].any(line => line.contains("@"))
+    Printout { events, image, .. } = printout_of("--steps 60")
+    expect events == [] and image.all(line => line.size == 66)
+    expect image[0].starts_with("+--") and image[21] == image[0]
+    expect image[1..21].any(line => line.contains("@"))
   })
 }
 
 test "--numbers prints the integers that the checksum covers" with scenarios {
   with_tool(() => {
-    output = run_command("--steps 60 --numbers").stdout
-    (numbers, rest) = output.cut_text("checksum")
-    expect numbers.lines().size == 40 and numbers.words().count() == 40 * 80
-    expect rest is some(text) and text.trim().starts_with(codec.hex(sha256.sha256(numbers)[..8]))
+    printed = printout_of("--steps 60 --numbers")
+    expect printed.events == [] and printed.numbers().size == 40 * 80
+    expect printed.checksum == codec.hex(sha256.sha256(printed.image.join("\n") + "\n")[..8])
   })
 }
 
@@ -46,8 +46,9 @@ test "a wrong option is refused" with scenarios {
 
 test "it reports the repeated steps and the time spent waiting" with scenarios {
   with_tool(() => {
-    lines = run_command("--steps 2 --nodes 1 --slots 1").stdout.lines().map(line => "{line}")
-    expect lines[23..] == [
+    printed = printout_of("--steps 2 --nodes 1 --slots 1")
+    expect printed.events == []
+    expect printed.figures == [
       "steps           2",
       "repeated steps  1",
       "forward pass    20 ms",
@@ -67,20 +68,21 @@ test "a crash has to name a helper and a time" with scenarios {
 
 test "it says when it respaces, and why" with scenarios {
   with_tool(() => {
-    output = run_command("--steps 30 --nodes 2 --slots 3 --crash 1@0").stdout
-    expect output.lines()[0]
-      == "145 ms: node 1 went silent with 30 steps to go; kept 0 snapshots, and respaced for 3 slots"
+    expect printout_of("--steps 30 --nodes 2 --slots 3 --crash 1@0").events == [
+      "145 ms: node 1 went silent with 30 steps to go; kept 0 snapshots, and respaced for 3 slots",
+    ]
   })
 }
 
 test "it says when it gives up on the helpers, with or without --trace" with scenarios {
   with_tool(() => {
     trace = each("", " --trace")
-    lines = figures("--steps 2 --nodes 2 --slots 1 --latency 300{trace}")
-    expect lines.filter(line => line.contains("gave up"))
+    printed = printout_of("--steps 2 --nodes 2 --slots 1 --latency 300{trace}")
+    expect printed.events.filter(line => line.contains("gave up"))
       == ["1075 ms: gave up on the helpers with 1 step to go; finishing alone"]
-    expect lines[if trace == "" { 0 } else { 3 }].contains("gave up")
-    expect lines.last_items(5) == [
+    expect printed.events[if trace == "" { 0 } else { 3 }].contains("gave up")
+    expect printed.figures == [
+      "steps           2",
       "repeated steps  3",
       "forward pass    838 ms",
       "waiting         227 ms",
@@ -92,9 +94,10 @@ test "it says when it gives up on the helpers, with or without --trace" with sce
 
 test "the largest latency doesn't hold a run up past its deadline" with scenarios {
   with_tool(() => {
-    expect figures("--steps 2 --slots 1 --latency 2147483647") == [
-      "1035 ms: gave up on the helpers with 2 steps to go; finishing alone",
-      "checksum        57e5e0d576498399",
+    printed = printout_of("--steps 2 --slots 1 --latency 2147483647")
+    expect printed.events == ["1035 ms: gave up on the helpers with 2 steps to go; finishing alone"]
+    expect printed.checksum == "57e5e0d576498399"
+    expect printed.figures == [
       "steps           2",
       "repeated steps  1",
       "forward pass    1055 ms",
@@ -114,9 +117,8 @@ test "a stall has to name a node, and a loss is a percentage" with scenarios {
 
 test "--trace shows where each stretch comes from" with scenarios {
   with_tool(() => {
-    output = run_command("--steps 3 --nodes 2 --slots 2 --trace").stdout
-    events = output.lines().filter_map(line => line.cut_text(" ms: ").1)
-    expect events == [
+    printed = printout_of("--steps 3 --nodes 2 --slots 2 --trace")
+    expect printed.events.filter_map(line => line.cut_text(" ms: ").1) == [
       "node 1 builds step 2 from rest, in about 20 ms",
       "node 1 builds step 3 from its own step 2, in about 10 ms",
       "node 0 builds step 3 from step 3 on node 1, in about 7 ms",
@@ -134,11 +136,10 @@ test "the same command prints the same report, and another seed gives the same i
     with scenarios {
   with_tool(() => {
     command = "--steps 40 --loss 20 --crash 1@500+200 --stall 2@600 --numbers"
-    first = run_command(command).stdout
-    other = run_command("{command} --seed 2").stdout
-    expect run_command(command).stdout == first and other != first
-    expect other.lines().first_where(line => line.starts_with("checksum"))
-      == first.lines().first_where(line => line.starts_with("checksum"))
+    first = run_command(command)
+    other = run_command("{command} --seed 2")
+    expect run_command(command) == first and other != first
+    expect Printout(other).checksum == Printout(first).checksum
   })
 }
 
@@ -207,11 +208,11 @@ test "--help gives the limits" with scenarios {
 test "--harder changes the picture and nothing else" with scenarios {
   with_tool(() => {
     command = "--steps 40 --trace --crash 1@300"
-    softer = run_command(command).stdout
-    harder = run_command("{command} --harder").stdout
-    expect harder != softer
-    expect harder.lines().filter(line => line[0] != '|')
-      == softer.lines().filter(line => line[0] != '|')
+    softer = printout_of(command)
+    harder = printout_of("{command} --harder")
+    expect harder.image != softer.image
+    expect (harder.image[0], harder.image[21]) == (softer.image[0], softer.image[21])
+    expect Printout { ..harder, image: softer.image } == softer
     expect run_command("{command} --numbers --harder") == run_command("{command} --numbers")
   })
 }
@@ -292,6 +293,12 @@ test "a hard sill is imaged through the model, by a helper that has restarted to
   })
 }
 
+// An `echo` line for each of the 80 columns. Those that aren't in `heard` have only zeros.
+fn every_column(heard: Map<Int, Str>, steps: Size) -> Text {
+  silence = List.filled(steps, "0").join(" ")
+  List.filled_by(80, column => "echo {column} {heard.get(column) else silence}\n").join("")
+}
+
 test "the echoes of overlapping shots in a real rock" with scenarios {
   heard = Map.of_pairs([
     (38, "0 0 0 -33"),
@@ -301,15 +308,10 @@ test "the echoes of overlapping shots in a real rock" with scenarios {
     (42, "0 0 58 450"),
     (43, "0 0 0 21"),
   ])
-  var expected = ""
-  for column in 0..80 {
-    expected.add("echo {column} {heard.get(column) else "0 0 0 0"}\n")
-  }
-
   survey = "shot 0 40\r\nshot 0 40\r\nshot 1 41\r\nreal 8 9 40 42 20\r\nmodel 8 8 41 41 100\r\n"
   with_tool(() => {
     expect run_survey(survey, "--echoes --steps 4 --numbers --trace")
-      == CommandResult { exit_code: 0, stdout: expected }
+      == CommandResult { exit_code: 0, stdout: every_column(heard, steps: 4) }
   })
 }
 
@@ -321,21 +323,22 @@ test "echoes from the field are imaged" with scenarios {
   }
 
   with_tool(() => {
-    result = run_survey(survey, "--steps 40 --nodes 1 --slots 3")
-    expect result.exit_code == 0
-    expect result.stdout.lines().filter(line => not line.trim_chars(ascii_set("|+- ")).is_empty())
-      == [
-        "|                                    :  ::  .=:    :             |",
-        "|                                     . .*@@=    :-              |",
-        "|                                             :=-.               |",
-        "checksum        21c6526f9714f1ac",
-        "steps           40",
-        "repeated steps  95",
-        "forward pass    400 ms",
-        "waiting         950 ms",
-        "total time      2150 ms",
-        "slots used      3 of 3 on the fullest node",
-      ]
+    printed = Printout(run_survey(survey, "--steps 40 --nodes 1 --slots 3"))
+    expect printed.events == []
+    expect printed.image[1..21].filter(row => row != "|{" ".repeat(64)}|") == [
+      "|                                    :  ::  .=:    :             |",
+      "|                                     . .*@@=    :-              |",
+      "|                                             :=-.               |",
+    ]
+    expect printed.checksum == "21c6526f9714f1ac"
+    expect printed.figures == [
+      "steps           40",
+      "repeated steps  95",
+      "forward pass    400 ms",
+      "waiting         950 ms",
+      "total time      2150 ms",
+      "slots used      3 of 3 on the fullest node",
+    ]
   })
 }
 
@@ -414,18 +417,6 @@ fn DrawnSurvey.text(self) -> Text {
   text
 }
 
-fn image_in(result: CommandResult) -> List<Int> {
-  expect result.exit_code == 0
-  rows = result.stdout.lines().filter(line => line.words().count() == 80)
-  rows.flat_map(row => row.words().filter_map(word => word.to_int()))
-}
-
-fn all_but_the_image(result: CommandResult) -> Text {
-  result.stdout.lines()
-    .filter(line => line.words().count() != 80 and not line.starts_with("checksum"))
-    .join("\n")
-}
-
 // Many shots at once, or soft rock around one, can make even a small survey too loud.
 fn expected_refusal(survey: Str, steps: Size) -> CommandResult? {
   _ = loudness.record_if_quiet(survey_file.parse(survey), steps) catch TooLoud(why) {
@@ -465,8 +456,9 @@ test "a survey is refused, or gives its uninterrupted image and changes no other
       return
     }
 
-    expect image_in(result) == expected
-    expect all_but_the_image(result) == all_but_the_image(run_command(options))
+    (printed, built_in) = (Printout(result), printout_of(options))
+    expect printed.numbers() == expected
+    expect printed.events == built_in.events and printed.figures == built_in.figures
   })
 }
 
@@ -482,8 +474,8 @@ test "what --echoes prints gives the same image in place of the real or echo lin
       return
     }
 
-    expect image_in(run_survey(drawn.all_but_echoes() + printed.stdout, options))
-      == image_in(run_survey(drawn.text(), options))
+    expect Printout(run_survey(drawn.all_but_echoes() + printed.stdout, options)).numbers()
+      == Printout(run_survey(drawn.text(), options)).numbers()
   })
 }
 
@@ -496,7 +488,8 @@ test "the built-in echoes give the built-in image" with scenarios {
 
 test "a survey with no echoes has a blank image" with scenarios {
   with_tool(() => {
-    expect image_in(run_survey("shot 0 40", "--steps 30 --numbers")) == List.filled(3200, 0)
+    expect Printout(run_survey("shot 0 40", "--steps 30 --numbers")).numbers()
+      == List.filled(3200, 0)
   })
 }
 
@@ -506,7 +499,7 @@ test "a rock's raw recordings give the image that its real lines give" with scen
   real = "real 18 18 0 79 45\n"
   with_tool(() => {
     expected = run_survey(two_layers + real, "--steps 80")
-    expect expected.stdout.contains("checksum        2b086789a06888e5\n")
+    expect Printout(expected).checksum == "2b086789a06888e5"
     expect run_survey(two_layers + real + "raw\n", "--steps 80") == expected
 
     // The hash is that of the 80 lines that a separate, plain version recorded for this rock.
@@ -521,7 +514,7 @@ test "a raw 0 is played back as the opposite of the shot's own sound" with scena
   expected[8 * 80 + 40] = -2_976_000
   with_tool(() => {
     survey = "shot 0 40\necho 40 0 0 0\nraw\necho 41 0 0\n"
-    expect image_in(run_survey(survey, "--steps 4 --numbers --nodes 1")) == expected
+    expect Printout(run_survey(survey, "--steps 4 --numbers --nodes 1")).numbers() == expected
   })
 }
 
@@ -540,7 +533,7 @@ test "receivers that heard only the shot give a blank image, even if one stops e
   ]
   with_tool(() => {
     survey = "{two_layers}raw\n{heard.join("\n")}\nraw\n"
-    expect image_in(run_survey(survey, "--steps 60 --numbers")) == List.filled(3200, 0)
+    expect Printout(run_survey(survey, "--steps 60 --numbers")).numbers() == List.filled(3200, 0)
   })
 }
 
@@ -578,7 +571,8 @@ test "a layer that sound can't have reached isn't drawn, though it's at the othe
     with scenarios {
   with_tool(() => {
     survey = "shot 0 79\nreal 14 14 0 20 60\n"
-    expect image_in(run_survey(survey, "--steps 50 --numbers")).count(value => value != 0) == 0
+    expect Printout(run_survey(survey, "--steps 50 --numbers")).numbers().count(value => value != 0)
+      == 0
   })
 }
 
@@ -599,14 +593,9 @@ test "a shot at either side moves its own column, and isn't heard at the other" 
     (78, "0 0 0 0 0 0 0 -37 -273 -1310 -4731 -11848"),
     (79, "0 0 0 0 0 0 -100 -713 -3369 -11982 -29251 -45793"),
   ])
-  var expected = ""
-  for column in 0..80 {
-    expected.add("echo {column} {heard.get(column) else "0 0 0 0 0 0 0 0 0 0 0 0"}\n")
-  }
-
   with_tool(() => {
     expect run_survey("raw\nshot 0 0\nshot 6 79\n", "--steps 12 --echoes")
-      == CommandResult { exit_code: 0, stdout: expected }
+      == CommandResult { exit_code: 0, stdout: every_column(heard, steps: 12) }
   })
 }
 
@@ -642,16 +631,12 @@ fn echo_line(column: Column, trace: [i16]) -> Text {
   "echo {column} {trace.map(value => "{value}").join(" ")}\n"
 }
 
-fn figures(options: Str) -> List<Text> {
-  result = run_command(options)
-  expect result.exit_code == 0
-  result.stdout.lines().filter(line => line[0] is not '|' | '+').map(line => "{line}")
-}
-
 test "with a slot for every step, mild faults don't make the usual job give up" with scenarios {
   with_tool(() => {
-    expect figures("--slots 600 {each("--crash 1@3000+1", "--latency 2 --loss 5")}") == [
-      "checksum        a5f8cfa2be4935f4",
+    printed = printout_of("--slots 600 {each("--crash 1@3000+1", "--latency 2 --loss 5")}")
+    expect printed.events == []
+    expect printed.checksum == "a5f8cfa2be4935f4"
+    expect printed.figures == [
       "steps           600",
       "repeated steps  0",
       "forward pass    6000 ms",
@@ -699,10 +684,13 @@ test "with a slot for every step, the latency doesn't matter" with scenarios {
 
 test "giving up doesn't interrupt an imager that was left alone with no snapshots" with scenarios {
   with_tool(() => {
-    expect figures("--slots 300 --nodes 2 --crash 1@6000") == [
+    printed = printout_of("--slots 300 --nodes 2 --crash 1@6000")
+    expect printed.events == [
       "6143 ms: node 1 went silent with 600 steps to go; kept 0 snapshots, and respaced for 300 slots",
       "11500 ms: gave up on the helpers with 600 steps to go; finishing alone",
-      "checksum        a5f8cfa2be4935f4",
+    ]
+    expect printed.checksum == "a5f8cfa2be4935f4"
+    expect printed.figures == [
       "steps           600",
       "repeated steps  849",
       "forward pass    12143 ms",
