@@ -1,3 +1,4 @@
+import ./drawn { Few }
 import ./spacing { fewest_steps }
 
 // Follows a plan with nodes that finish each order at once.
@@ -163,14 +164,14 @@ test "a quick restart only costs the snapshots that its helper lost" {
 }
 
 // Some steps are consumed, the nodes get a few rounds of work done, and then the helpers change.
-data Upheaval { consumed: Few, rounds: Few, is_up: [Bool; 3] }
-type Few = Int where 0 <= it <= 4
+data Upheaval { consumed: Turns, rounds: Turns, is_up: [Bool; 3] }
+type Turns = Int where 0 <= it <= 4
 
 test "however helpers come and go, the plan fits the slots and reaches every step" (
   slots: Few,
   upheavals: List<Upheaval>,
 ) {
-  var rehearsal = Rehearsal(70, slots + 1, nodes: 4)
+  var rehearsal = Rehearsal(70, slots, nodes: 4)
   helpers: List<NodeId> = [1, 2, 3]
   for upheaval in upheavals {
     rehearsal.run_to(max(rehearsal.cursor - upheaval.consumed, 1))

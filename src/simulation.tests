@@ -1,4 +1,5 @@
 import ./backward { uninterrupted_image }
+import ./drawn { Few }
 import ./imager { lift_deadline, listed_snapshots, move_deadline }
 import ./messages { Cause, Location, Respacing }
 import ./network { Percent }
@@ -134,7 +135,6 @@ fn checked_run(setup: Setup) -> Outcome {
 
 // The image has something in it from about 25 steps on.
 type Steps = Int where 1 <= it <= 45
-type Few = Int where 1 <= it <= 5
 
 test "any nodes and slots give the image of an uninterrupted run" (
   steps: Steps,
