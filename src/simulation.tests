@@ -1,3 +1,4 @@
+// Whole runs of the nodes. The checks that they share come first, and then the tests by subject.
 import ./backward { uninterrupted_image }
 import ./drawn { Few }
 import ./imager { lift_deadline, listed_snapshots, move_deadline }
@@ -91,7 +92,9 @@ fn Run.respacings(self) -> List<(NodeId, Cause)> {
 
 fn Run.gave_up(self) -> Bool { @events.any(((_, event)) => event is :gave_up(_)) }
 
-fn watched_run(setup: Setup) -> Run {
+// Each `must_` function runs to the end, and demands all that `Run.check` does. So a test that
+// only calls one still checks the image, the order of steps, the slots and the deadline.
+fn must_run_correctly(setup: Setup) -> ignorable Run {
   var events = List<(Ms, Event)>()
   outcome = run(setup, built_in_recording(setup.steps), (now, event) => events.push((now, event)))
   seen = Run { setup, events, outcome }
@@ -99,8 +102,22 @@ fn watched_run(setup: Setup) -> Run {
   seen
 }
 
-// The same, for a simulation that a test has tampered with.
-fn Simulation.finish(edit self) -> Run {
+// The nodes also have to get this run done together.
+fn must_not_give_up(setup: Setup) -> ignorable Run {
+  seen = must_run_correctly(setup)
+  expect not seen.gave_up()
+  seen
+}
+
+// Nor may any node be suspected of a fault.
+fn must_not_replan(setup: Setup) -> ignorable Run {
+  seen = must_not_give_up(setup)
+  expect seen.respacings() == []
+  seen
+}
+
+// For a simulation that a test has tampered with.
+fn Simulation.must_finish_correctly(edit self) -> ignorable Run {
   var events = List<(Ms, Event)>()
   while not @imager.pass.is_finished() {
     now = @now
@@ -119,22 +136,53 @@ fn without_deadline(setup: Setup) -> Simulation {
   simulation
 }
 
-// The nodes have to get this run done together.
-fn respacings(setup: Setup) -> List<(NodeId, Cause)> {
-  seen = watched_run(setup)
-  expect not seen.gave_up()
-  seen.respacings()
-}
+fn Simulation.finished_snapshots(self) -> List<Location> {
+  var places = List<Location>()
+  for step in @imager.holder.status(@now).held { places.push(Location { step, holder: imager_id }) }
+  for place in @helpers {
+    some(helper) = place else continue
+    for step in helper.status(@now).held { places.push(Location { step, holder: helper.id }) }
+  }
 
-// With no faults, no node may be suspected of one.
-fn checked_run(setup: Setup) -> Outcome {
-  seen = watched_run(setup)
-  expect not seen.gave_up() and seen.respacings() == []
-  seen.outcome
+  places
 }
 
 // The image has something in it from about 25 steps on.
 type Steps = Int where 1 <= it <= 45
+
+type Moments = Int where 0 <= it <= 25
+
+// An outage whose times fall within a small run. Its node may not exist, which does no harm.
+data Mishap { node: Few, start: Moments, length: Moments? }
+
+fn Mishap.outage(self) -> Outage {
+  Outage { node: @node, start: @start * 97, length: @length.map(length => 1 + length * length) }
+}
+
+// A small run with any faults. Each test that draws one draws its own range of latencies.
+data FaultyRun {
+  steps: Steps,
+  nodes: Few,
+  slots: Few,
+  seed: Int,
+  crashes: List<Mishap>,
+  stalls: List<Mishap>,
+  loss: Percent,
+}
+
+fn FaultyRun.setup(self, latency: Count) -> Setup {
+  Setup {
+    steps: @steps,
+    nodes: @nodes,
+    slots: @slots,
+    latency,
+    seed: @seed,
+    crashes: @crashes.map(crash => crash.outage()),
+    network: Faults { loss: @loss, stalls: @stalls.map(stall => stall.outage()) },
+  }
+}
+
+// Runs with no faults.
 
 test "any nodes and slots give the image of an uninterrupted run" (
   steps: Steps,
@@ -143,23 +191,23 @@ test "any nodes and slots give the image of an uninterrupted run" (
   latency: Few,
   seed: Int,
 ) {
-  _ = checked_run(Setup { steps, nodes, slots, latency, seed })
+  must_not_replan(Setup { steps, nodes, slots, latency, seed })
 }
 
 test "an imager on its own repeats the fewest steps that its slots allow" {
   slots = each(1, 2, 5, 40)
   setup = Setup { steps: 40, nodes: 1, slots }
-  outcome = checked_run(setup)
+  outcome = must_not_replan(setup).outcome
   expect outcome.repeated_steps == fewest_steps(40, slots)[40] - 40
   expect outcome.total_ms == lone_times(setup)[40]
 }
 
-// With no faults, a stretch is only given up while it's waiting for its source, and then it starts
+// With no faults, a stretch is only dropped while it's waiting for its source, and then it starts
 // over. So the last start of each one says how many steps it took.
 test "the repeated steps are the lengths of all the nodes' stretches, less the first pass" {
   setup = Setup { steps: 60, nodes: each(1, 2, 5), slots: each(1, 4), latency: each(1, 50) }
   var lengths = Map<(NodeId, Size), Int>(), simulation = without_deadline(setup)
-  seen = simulation.finish()
+  seen = simulation.must_finish_correctly()
   for (_, event) in seen.events {
     if event is :rebuilding(node, target, source) { lengths[(node, target)] = target - source.step }
   }
@@ -168,35 +216,47 @@ test "the repeated steps are the lengths of all the nodes' stretches, less the f
 }
 
 test "on a slow network, the steps that the imager computes itself are counted too" {
-  seen = without_deadline(Setup { steps: 600, nodes: 5, slots: 6, latency: 50 }).finish()
+  seen =
+    without_deadline(Setup { steps: 600, nodes: 5, slots: 6, latency: 50 }).must_finish_correctly()
   expect seen.outcome.repeated_steps == 2855
 }
 
 test "a run that's small enough to time by hand" {
   // It computes steps 1 and 2, consumes 2, computes 1 again, and consumes it.
-  outcome = checked_run(Setup { steps: 2, nodes: 1, slots: 1 })
+  outcome = must_not_replan(Setup { steps: 2, nodes: 1, slots: 1 }).outcome
   expect outcome.repeated_steps == 1
   expect (outcome.forward_ms, outcome.waiting_ms, outcome.total_ms) == (20, 10, 70)
 }
 
 test "helpers that work ahead take away nearly all of the waiting" {
-  alone = checked_run(Setup { steps: 120, nodes: 1, slots: 4 })
-  helped = checked_run(Setup { steps: 120, nodes: 5, slots: 4 })
+  alone = must_not_replan(Setup { steps: 120, nodes: 1, slots: 4 }).outcome
+  helped = must_not_replan(Setup { steps: 120, nodes: 5, slots: 4 }).outcome
   expect helped.repeated_steps > 0
   expect helped.waiting_ms < alone.waiting_ms / 10
 }
+
+test "the fullest node can be a helper or the imager" {
+  // Its helper holds every step before the imager has fetched any.
+  var simulation = started(Setup { steps: 9, nodes: 2, slots: 9 })
+  while simulation.imager.holder.slots_in_use() == 0 { _ = simulation.tick() }
+  expect simulation.most_slots_used == 9
+  expect must_not_replan(Setup { steps: 7, nodes: 1, slots: 9 }).outcome.most_slots_used == 7
+}
+
+// Crashes and restarts.
 
 // The forward pass takes about 650 ms, and the whole run about 2,000.
 fn small_cluster() -> Setup { Setup { steps: 60, nodes: 4, slots: 3 } }
 
 test "a helper can crash at any point of the run" {
   crash = Outage { node: each(1..4), start: each(0, 200, 650, 900, 1400) }
-  expect respacings(Setup { ..small_cluster(), crashes: [crash] }) == [(crash.node, :silent)]
+  expect must_not_give_up(Setup { ..small_cluster(), crashes: [crash] }).respacings()
+    == [(crash.node, :silent)]
 }
 
 test "a helper that restarts is used again" {
   setup = Setup { ..small_cluster(), crashes: [Outage { node: 1, start: 400, length: 300 }] }
-  expect respacings(setup) == [(1, :silent), (1, :returned)]
+  expect must_not_give_up(setup).respacings() == [(1, :silent), (1, :returned)]
 }
 
 test "a helper that restarts is empty, and has the same slots as before" {
@@ -208,14 +268,6 @@ test "a helper that restarts is empty, and has the same slots as before" {
   expect simulation.helpers[0] is none
   simulation.crash_and_start_helpers()
   expect simulation.helpers[0] is some(after) and (after.slots_in_use(), after.capacity) == (0, 3)
-}
-
-test "the fullest node can be a helper or the imager" {
-  // Its helper holds every step before the imager has fetched any.
-  var simulation = started(Setup { steps: 9, nodes: 2, slots: 9 })
-  while simulation.imager.holder.slots_in_use() == 0 { _ = simulation.tick() }
-  expect simulation.most_slots_used == 9
-  expect checked_run(Setup { steps: 7, nodes: 1, slots: 9 }).most_slots_used == 7
 }
 
 test "a respacing says how far the run has got, and what it has left to work with" {
@@ -237,7 +289,7 @@ test "a respacing says how far the run has got, and what it has left to work wit
 
 test "a restart that's too quick to be missed is noticed by what it lost" {
   setup = Setup { ..small_cluster(), crashes: [Outage { node: 1, start: 700, length: 1 }] }
-  expect respacings(setup) == [(1, :restarted)]
+  expect must_not_give_up(setup).respacings() == [(1, :restarted)]
 }
 
 // In these runs, a helper is told to free a step and then to build it again, and a status from
@@ -247,15 +299,17 @@ test "a helper that never crashed isn't said to have lost its snapshots" {
     Setup { steps: 56, nodes: 11, slots: 1, latency: 5, seed: 810, network: Faults { loss: 40 } },
     Setup { steps: 121, nodes: 7, slots: 2, latency: 5, seed: 5343, network: Faults { loss: 20 } },
   )
-  expect respacings(setup).filter(((_, cause)) => cause == :restarted) == []
+  expect must_not_give_up(setup).respacings().filter(((_, cause)) => cause == :restarted) == []
 }
 
 test "the imager finishes alone if every helper crashes at once" {
   start = each(0, 300, 1000)
   crashes = List.filled_by(3, at => Outage { node: at + 1, start })
-  changes = respacings(Setup { ..small_cluster(), crashes })
+  changes = must_not_give_up(Setup { ..small_cluster(), crashes }).respacings()
   expect changes.size == 3 and changes.all(((_, cause)) => cause == :silent)
 }
+
+// Stalled transfers.
 
 fn stalled_cluster(stall: Outage) -> Setup {
   Setup { ..small_cluster(), network: Faults { stalls: [stall] } }
@@ -263,35 +317,27 @@ fn stalled_cluster(stall: Outage) -> Setup {
 
 test "a transfer that stalls has the snapshots respaced without its sender" {
   stall = Outage { node: each(1..4), start: 700, length: each(none, some(600)) }
-  changes = respacings(stalled_cluster(stall))
+  changes = must_not_give_up(stalled_cluster(stall)).respacings()
   expect changes[0] == (stall.node, :stalled) and changes.all(((node, _)) => node == stall.node)
 }
 
 test "a short stall is waited out" {
-  expect respacings(stalled_cluster(Outage { node: each(1..4), start: 700, length: 100 })) == []
+  stall = Outage { node: each(1..4), start: 700, length: 100 }
+  must_not_replan(stalled_cluster(stall))
 }
 
 test "a helper whose fetch from the imager stalls is benched in its place" {
   // The imager holds snapshots because its helper is late to start.
   late = Outage { node: 1, start: 0, length: 700 }
   setup = Setup { ..stalled_cluster(Outage { node: 0, start: 0 }), nodes: 2, crashes: [late] }
-  expect respacings(setup)[..3] == [(1, :silent), (1, :returned), (1, :stalled)]
+  expect must_not_give_up(setup).respacings()[..3] == [(1, :silent), (1, :returned), (1, :stalled)]
 }
+
+// Where stretches start from.
 
 // What a run did, as seen from outside its nodes.
 data History { held: List<List<Location>> = [], stretches: List<Stretch> = [] }
 data Stretch { started_at: Ms, target: Size, source: Source }
-
-fn Simulation.finished_snapshots(self) -> List<Location> {
-  var places = List<Location>()
-  for step in @imager.holder.status(@now).held { places.push(Location { step, holder: imager_id }) }
-  for place in @helpers {
-    some(helper) = place else continue
-    for step in helper.status(@now).held { places.push(Location { step, holder: helper.id }) }
-  }
-
-  places
-}
 
 fn history(setup: Setup) -> History {
   var simulation = started(setup), seen = History {}
@@ -330,52 +376,32 @@ test "no stretch passes over a snapshot that another node has had for a heartbea
   }
 }
 
+// Lost messages, and all the faults at once.
+
 test "a few lost messages are made up for without respacing" {
-  _ = checked_run(Setup { ..small_cluster(), seed: each(1..4), network: Faults { loss: 5 } })
+  must_not_replan(Setup { ..small_cluster(), seed: each(1..4), network: Faults { loss: 5 } })
 }
 
 test "the run finishes however many messages are lost" {
   setup = Setup { ..small_cluster(), network: Faults { loss: each(30, 60, 90, 100) } }
-  _ = watched_run(setup)
-  _ = without_deadline(setup).finish()
+  must_run_correctly(setup)
+  without_deadline(setup).must_finish_correctly()
 }
 
 test "the nodes can finish the usual job together on a network that's both slow and lossy" {
   setup = Setup { steps: 600, nodes: 5, slots: 6, latency: 50, network: Faults { loss: 30 } }
-  _ = without_deadline(setup).finish()
-}
-
-type Moments = Int where 0 <= it <= 25
-
-// An outage whose times fall within a small run. Its node may not exist, which does no harm.
-data Mishap { node: Few, start: Moments, length: Moments? }
-
-fn Mishap.outage(self) -> Outage {
-  Outage { node: @node, start: @start * 97, length: @length.map(length => 1 + length * length) }
+  without_deadline(setup).must_finish_correctly()
 }
 
 test "whatever crashes, stalls or is lost, the image is that of an uninterrupted run" (
-  steps: Steps,
-  nodes: Few,
-  slots: Few,
-  seed: Int,
+  drawn: FaultyRun,
   latency: Few,
-  crashes: List<Mishap>,
-  stalls: List<Mishap>,
-  loss: Percent,
 ) {
-  setup = Setup {
-    steps,
-    nodes,
-    slots,
-    latency,
-    seed,
-    crashes: crashes.map(crash => crash.outage()),
-    network: Faults { loss, stalls: stalls.map(stall => stall.outage()) },
-  }
-
-  if watched_run(setup).gave_up() { _ = without_deadline(setup).finish() }
+  setup = drawn.setup(latency)
+  if must_run_correctly(setup).gave_up() { without_deadline(setup).must_finish_correctly() }
 }
+
+// The deadline, and giving up.
 
 type MildLatency = Int where 1 <= it <= 2
 
@@ -393,38 +419,25 @@ test "a run with mild faults never gives up" (
   outages: List<Outage> = [mishap.outage()]
   (crashes, stalls) = if is_crash { (outages, List<Outage>()) } else { (List<Outage>(), outages) }
   network = Faults { loss, stalls }
-  expect not watched_run(Setup { steps, nodes, slots, latency, seed, crashes, network }).gave_up()
+  must_not_give_up(Setup { steps, nodes, slots, latency, seed, crashes, network })
 }
 
 // A stall that's just short enough to be waited out makes the helper look so slow that the imager
 // never fetches from it again. At this latency that isn't mild: it would take 2,224 ms of 2,005.
 test "one slow fetch can make a run give up" {
   network = Faults { loss: 5, stalls: [Outage { node: 1, start: 0, length: 485 }] }
-  seen = watched_run(Setup { steps: 18, nodes: 2, slots: 5, latency: 5, seed: 16715, network })
+  seen =
+    must_run_correctly(Setup { steps: 18, nodes: 2, slots: 5, latency: 5, seed: 16715, network })
   expect seen.gave_up() and seen.respacings() == []
 }
 
 type Doublings = Int where 0 <= it <= 9
 
 test "however slow or faulty its helpers, a run ends by its deadline" (
-  steps: Steps,
-  nodes: Few,
-  slots: Few,
-  seed: Int,
+  drawn: FaultyRun,
   latency: (Few, Doublings),
-  crashes: List<Mishap>,
-  stalls: List<Mishap>,
-  loss: Percent,
 ) {
-  _ = watched_run(Setup {
-    steps,
-    nodes,
-    slots,
-    latency: latency.0 << latency.1,
-    seed,
-    crashes: crashes.map(crash => crash.outage()),
-    network: Faults { loss, stalls: stalls.map(stall => stall.outage()) },
-  })
+  must_run_correctly(drawn.setup(latency: latency.0 << latency.1))
 }
 
 // A deadline that leaves this long beyond the lone time makes the imager give up in another state.
@@ -437,27 +450,11 @@ fn with_leeway(setup: Setup, leeway: Ms) -> Simulation {
 type Leeway = Int where 0 <= it <= 900
 
 test "whenever it gives up, the rest takes no longer than its lone time" (
-  steps: Steps,
-  nodes: Few,
-  slots: Few,
-  seed: Int,
+  drawn: FaultyRun,
   latency: (Few, Few),
-  crashes: List<Mishap>,
-  stalls: List<Mishap>,
-  loss: Percent,
   leeway: Leeway,
 ) {
-  setup = Setup {
-    steps,
-    nodes,
-    slots,
-    latency: latency.0 * latency.1,
-    seed,
-    crashes: crashes.map(crash => crash.outage()),
-    network: Faults { loss, stalls: stalls.map(stall => stall.outage()) },
-  }
-
-  _ = with_leeway(setup, leeway).finish()
+  with_leeway(drawn.setup(latency: latency.0 * latency.1), leeway).must_finish_correctly()
 }
 
 test "once it's left with nothing, giving up at any time changes nothing that the imager does" {
@@ -468,10 +465,10 @@ test "once it's left with nothing, giving up at any time changes nothing that th
     crashes: [Outage { node: 1, start: 0 }],
   }
 
-  undisturbed = without_deadline(setup).finish()
+  undisturbed = without_deadline(setup).must_finish_correctly()
   expect undisturbed.left_with_nothing() == (145, 12)
   for leeway in 146..280 by 7 {
-    seen = with_leeway(setup, leeway).finish()
+    seen = with_leeway(setup, leeway).must_finish_correctly()
     expect seen.gave_up()
     expect seen.events.filter(((_, event)) => event is not :gave_up(_)) == undisturbed.events
   }
@@ -479,14 +476,16 @@ test "once it's left with nothing, giving up at any time changes nothing that th
 
 test "a small run can give up at any millisecond" {
   setup = Setup { steps: 6, nodes: each(1, 3), slots: each(1, 2, 3), latency: 8 }
-  for leeway in 0..250 { _ = with_leeway(setup, leeway).finish() }
+  for leeway in 0..250 { with_leeway(setup, leeway).must_finish_correctly() }
 }
 
 test "a step that's partly consumed is still to go, and isn't interrupted" {
   // Its one step is ready at 10 ms, and half consumed at 20.
-  seen = with_leeway(Setup { steps: 1, nodes: 1, slots: 1 }, 20).finish()
+  seen = with_leeway(Setup { steps: 1, nodes: 1, slots: 1 }, 20).must_finish_correctly()
   expect seen.events[1..] == [(20, :gave_up(1)), (29, :consumed(1))]
 }
+
+// A network that's slower than the nodes assume.
 
 type Lateness = Int where 70 <= it <= 100
 
@@ -518,5 +517,5 @@ test "a run ends by its deadline even if messages are always later than the node
 ) {
   var simulation = started(Setup { steps, nodes, slots })
   simulation.network = Network(Timing { latency }, seed, Faults { loss: 10 })
-  expect simulation.finish().outcome.total_ms <= deadline_of(simulation.setup)
+  expect simulation.must_finish_correctly().outcome.total_ms <= deadline_of(simulation.setup)
 }
