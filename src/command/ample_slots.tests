@@ -31,9 +31,10 @@ test "with a slot for every step, the latency doesn't matter" with scenarios {
 
 test "with a slot for every step, the options are still checked" with scenarios {
   with_tool(() => {
-    wrong = each("--crash 5@5", "--crash 0@5", "--stall 5@5", "--nodes 34")
-    result = run_command("--slots 600 {wrong}")
-    expect result.exit_code == 2 and result.stdout == ""
+    (option, value) =
+      each(("--crash", "5@5"), ("--crash", "0@5"), ("--stall", "5@5"), ("--nodes", "34"))
+    result = run_command("--slots 600 {option} {value}")
+    expect result.exit_code == 2 and result.stdout == "" and result.stderr.contains(option)
   })
 }
 

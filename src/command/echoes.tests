@@ -67,6 +67,16 @@ test "a shot at either side moves its own column, and isn't heard at the other" 
   })
 }
 
+test "with no raw line, the given echoes are printed plainly and filled out with zeros"
+    with scenarios {
+  survey = "\u{feff}shot +0 040\necho 079 -0 +12 -003 8\necho 5 7\n"
+  heard = Map.of_pairs([(5, "7 0 0"), (79, "0 12 -3")])
+  with_tool(() => {
+    expect run_survey(survey, "--steps 3 --echoes")
+      == CommandResult { exit_code: 0, stdout: every_column(heard, steps: 3) }
+  })
+}
+
 test "--echoes prints only the receivers of a raw survey, in column order" with scenarios {
   survey = "echo 44 0 5 7 -2 9 9\nraw\nshot 0 40\necho 40 -100 -700\necho 3 0\n"
   with_tool(() => {

@@ -55,3 +55,23 @@ test "giving up doesn't interrupt an imager that was left alone with no snapshot
     ]
   })
 }
+
+test "once a helper has come back, giving up makes the imager start over" with scenarios {
+  with_tool(() => {
+    printed = printout_of("--steps 300 --nodes 2 --slots 150 --crash 1@3000+900")
+    expect printed.events == [
+      "3136 ms: node 1 went silent with 300 steps to go; kept 0 snapshots, and respaced for 150 slots",
+      "3901 ms: node 1 is back with 300 steps to go; kept 0 snapshots, and respaced for 150 slots",
+      "6250 ms: gave up on the helpers with 300 steps to go; finishing alone",
+    ]
+    expect printed.checksum == "faf81aa76a97ba4a"
+    expect printed.figures == [
+      "steps           300",
+      "repeated steps  633",
+      "forward pass    7741 ms",
+      "waiting         1500 ms",
+      "total time      15241 ms",
+      "slots used      150 of 150 on the fullest node",
+    ]
+  })
+}

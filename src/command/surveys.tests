@@ -141,6 +141,15 @@ test "a survey that can't be read is refused" with scenarios {
   })
 }
 
+test "a refusal says when it's the real rock that's too loud" with scenarios {
+  survey = "shot 0 40\n".repeat(30) + "real 8 8 40 40 10\n"
+  why = "too loud: a pressure would go beyond 9,000,000 in the real rock"
+  with_tool(() => {
+    expect run_survey(survey, "--steps 200")
+      == CommandResult { exit_code: 2, stderr: "backwave: mine.txt: {why}\n" }
+  })
+}
+
 test "a few shots into very soft rock are too loud once their echoes have built up" with scenarios {
   survey = "real 6 8 36 38 2\nmodel 8 9 36 37 1\nshot 0 40\n" + "shot 1 37\n".repeat(3)
   with_tool(() => {
