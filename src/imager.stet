@@ -59,7 +59,7 @@ pub spec fn Imager.elapsed_ms(self) -> Int {
 spec fn Imager.follows_plan(self, node: NodeId, orders: Orders) -> Bool {
   @plan.is_listed_by(orders.known)
     and if node == imager_id {
-      orders.wanted == @plan.wanted_on(node)
+      orders.wanted == @plan.wanted_on_imager()
     } else {
       orders.wanted == @plan.under_way_on(node)
     }
@@ -268,7 +268,7 @@ fn Imager.give_orders(edit self, is_heartbeat: Bool, now: Ms, edit out: Outbox) 
 
   @plan.update(@pass.next)
   known = Frozen.of(@plan.known())
-  @holder.obey(Orders { sent_at: now, wanted: @plan.wanted_on(imager_id), known }, now, edit out)
+  @holder.obey(Orders { sent_at: now, wanted: @plan.wanted_on_imager(), known }, now, edit out)
   if @assignments.is_empty() { return }
 
   all_wanted = @plan.wanted_on_helpers()

@@ -164,8 +164,16 @@ fn Plan.free_slots(self, node: NodeId) -> Size { @slots_per_node - @marks_on(nod
 fn Plan.marks_on(self, node: NodeId) -> Size {
   claim result == count_on(@marks, node)
 
+  // A lone imager has every mark. That can be thousands, which are slow to count at each step.
   if node == imager_id and @is_alone() { return @marks.size }
   @marks.count(mark => mark.holder == node)
+}
+
+// How many of the lenders' slots are taken. The imager's marks only count when it's the lender.
+fn Plan.lent_marks(self) -> Size {
+  claim result == count_among(@marks, @lenders)
+
+  if @is_alone() { @marks.size } else { @marks.size - @marks_on(imager_id) }
 }
 
 // The gap below the mark at this index, or above the last mark.
@@ -228,8 +236,7 @@ fn Plan.gap_to_split(self) -> Gap? {
   }
 
   proof slots_add_up(@marks, @lenders, @slots_per_node)
-  var lent_below = @marks.size - if @is_alone() { 0 } else { @marks_on(imager_id) }
-  prove lent_below == count_among(@marks, @lenders)
+  var lent_below = @lent_marks()
   if lent_below == @total_slots() { return none }
 
   var chosen: Gap? = none
@@ -396,35 +403,41 @@ pub fn Plan.known(self) -> List<Location> {
   })
 }
 
-pub fn Plan.wanted_on(self, node: NodeId) -> List<Size> {
-  // A node is never ordered to hold more than it has slots for.
+// The imager's orders: the steps that it's to fetch from its helpers, and then its own marks.
+pub fn Plan.wanted_on_imager(self) -> List<Size> {
+  // It's never ordered to hold more than it has slots for.
   claim result.size <= @slots_per_node
 
   // Nothing that's under way is left out.
   claim every mark in @marks {
-    if mark.holder == node and mark.stage is not :waiting { result.has(mark.step) }
+    if mark.holder == imager_id and mark.stage is not :waiting { result.has(mark.step) }
   }
 
-  claim if node == imager_id and @is_next_built() { result.has(@cursor) }
-  claim if node != imager_id { result == @under_way_on(node) }
+  claim if @is_next_built() { result.has(@cursor) }
 
-  var wanted = if node == imager_id { @steps_to_prefetch() } else { List<Size>() }
+  var wanted = @steps_to_prefetch()
   for at, mark in @marks {
-    invariant wanted.size <= @slots_per_node - count_on(@marks, node) + count_on(@marks[..at], node)
-    invariant if node != imager_id { wanted == steps_on(@marks[..at], node) }
+    invariant wanted.size
+      <= @slots_per_node - count_on(@marks, imager_id) + count_on(@marks[..at], imager_id)
 
-    if mark.holder == node and mark.stage is not :waiting { wanted.push(mark.step) }
+    if mark.holder == imager_id and mark.stage is not :waiting { wanted.push(mark.step) }
   }
 
   wanted
 }
 
-// What's wanted on each helper, at its id, from one pass over the marks. Nothing is wanted on those
-// beyond the list's end.
+// Each helper's orders, at its id, from one pass over the marks. Nothing is wanted on those beyond
+// the list's end.
 pub fn Plan.wanted_on_helpers(self) -> List<List<Size>> {
   claim every helper: NodeId { (result.get(helper) else []) == @under_way_on(helper) }
 
+  // No helper is ordered to hold more than it has slots for.
   claim result.all(steps => steps.size <= @slots_per_node)
+
+  // Nothing that's under way is left out.
+  claim every mark in @marks {
+    if mark.stage is not :waiting { result[mark.holder].has(mark.step) }
+  }
 
   var wanted = List.filled(@last_lender() + 1, List<Size>())
   for at, mark in @marks {
@@ -454,13 +467,13 @@ fn Plan.steps_to_prefetch(self) -> List<Size> {
   steps
 }
 
-// Gives up the snapshots of every helper but these, and respaces for the slots that they have.
+// Drops the snapshots of every helper but these, and respaces for the slots that they have.
 pub fn Plan.set_helpers(edit self, helpers: [NodeId]) {
   proved require are_helpers(helpers)
   claim @has_room() and @cursor == old @cursor
   claim every node: NodeId { @relies_on(node) == helpers.has(node) }
 
-  @give_up(mark => mark.holder != imager_id and not helpers.has(mark.holder))
+  @drop_marks(mark => mark.holder != imager_id and not helpers.has(mark.holder))
   @lenders = lenders_among(helpers)
   @respace()
 }
@@ -474,7 +487,7 @@ pub fn Plan.start_over_alone(edit self, cursor: Size) {
   claim every node: NodeId { not @relies_on(node) }
 
   @free_consumed(cursor)
-  @give_up(mark => mark.step != cursor or mark.stage is not :built)
+  @drop_marks(mark => mark.step != cursor or mark.stage is not :built)
   @set_helpers([])
 }
 
@@ -486,7 +499,7 @@ pub fn Plan.note_losses(edit self, node: NodeId, held: [Size]) -> Bool {
 
   held_steps = Set.of(held)
   if not @marks.any(mark => mark.is_missing(node, held_steps)) { return false }
-  @give_up(mark => mark.is_missing(node, held_steps))
+  @drop_marks(mark => mark.is_missing(node, held_steps))
   @respace()
   true
 }
@@ -495,9 +508,9 @@ fn Mark.is_missing(self, node: NodeId, held: Set<Size>) -> Bool {
   @holder == node and @stage is :built and not held.has(@step)
 }
 
-// Work that's under way goes on if its base is still there. All that hasn't begun is planned
-// afresh.
-fn Plan.give_up(edit self, is_lost: fn(Mark) -> Bool) {
+// Drops the lost marks, and those that haven't begun, which are planned afresh. Work that's under
+// way goes on if its base is still there.
+fn Plan.drop_marks(edit self, is_lost: fn(Mark) -> Bool) {
   claim every mark in @marks { not is_lost(mark) }
   claim @cursor == old @cursor and @lenders == old @lenders
 

@@ -1,6 +1,10 @@
 import ./drawn { Few }
 import ./spacing { fewest_steps }
 
+fn Plan.wanted_on_helper(self, helper: NodeId) -> List<Size> {
+  @wanted_on_helpers().get(helper) else []
+}
+
 // Follows a plan with nodes that finish each order at once.
 data Rehearsal { plan: Plan, nodes: Size, cursor: Size, steps_computed: Int = 0 }
 
@@ -27,7 +31,7 @@ fn Rehearsal.consume_one(edit self) {
 }
 
 fn Rehearsal.carry_out_orders(edit self, node: NodeId) {
-  wanted = @plan.wanted_on(node)
+  wanted = if node == imager_id { @plan.wanted_on_imager() } else { @plan.wanted_on_helper(node) }
   expect wanted.size <= @plan.slots_per_node
   for step in wanted {
     nearest = @plan.known().map(place => place.step).filter(known => known <= step).max() else 0
@@ -68,10 +72,10 @@ test "with a slot for every step, nothing is repeated" {
 test "a snapshot isn't ordered until the one below it is built" {
   var plan = Plan(9, 3, [1])
   plan.update(9)
-  expect plan.wanted_on(1) == [4]
+  expect plan.wanted_on_helper(1) == [4]
   plan.note_held(1, [4])
   plan.update(9)
-  expect plan.wanted_on(1) == [4, 7] and plan.known() == [Location { step: 4, holder: 1 }]
+  expect plan.wanted_on_helper(1) == [4, 7] and plan.known() == [Location { step: 4, holder: 1 }]
 }
 
 test "a stretch of one or two steps stays with its base, if that node has a slot free" {
@@ -85,11 +89,11 @@ test "a stretch of one or two steps stays with its base, if that node has a slot
 test "a helper's slot is freed once the imager has its step" {
   var plan = Plan(1, 1, [1])
   plan.update(1)
-  expect plan.wanted_on(imager_id) == []
+  expect plan.wanted_on_imager() == []
   plan.note_held(1, [1])
-  expect plan.wanted_on(imager_id) == [1] and plan.wanted_on(1) == [1]
+  expect plan.wanted_on_imager() == [1] and plan.wanted_on_helper(1) == [1]
   plan.note_held(imager_id, [1])
-  expect plan.wanted_on(imager_id) == [1] and plan.wanted_on(1) == []
+  expect plan.wanted_on_imager() == [1] and plan.wanted_on_helper(1) == []
 }
 
 test "the survivors are kept when a holder is lost, and nothing more is planned on it" {
@@ -101,7 +105,7 @@ test "the survivors are kept when a holder is lost, and nothing more is planned 
   expect rehearsal.plan.known() == before.filter(place => place.holder != 2)
   while rehearsal.cursor > 0 {
     rehearsal.consume_one()
-    expect rehearsal.plan.wanted_on(2) == []
+    expect rehearsal.plan.wanted_on_helper(2) == []
   }
 }
 
@@ -191,8 +195,8 @@ test "the imager isn't given more steps than it has slots, whatever it says that
   rehearsal.run_to(8)
   rehearsal.plan.update(8)
   rehearsal.plan.note_held(imager_id, List.filled_by(8, at => at + 1))
-  expect rehearsal.plan.wanted_on(imager_id).size == 2
-  expect rehearsal.plan.wanted_on(imager_id).has(8)
+  expect rehearsal.plan.wanted_on_imager().size == 2
+  expect rehearsal.plan.wanted_on_imager().has(8)
 }
 
 // The command stops at 20,000 slots in all, so no user can reach the pools of the next two tests.

@@ -30,8 +30,7 @@ test "a lone node builds each step from the nearest one that it has kept" with s
   })
 }
 
-test "a helper is benched each time that its fetch from the imager stalls"
-    with scenarios {
+test "a helper is benched each time that its fetch from the imager stalls" with scenarios {
   with_tool(() => {
     printed = printout_of("--steps 60 --nodes 2 --slots 3 --crash 1@0+700 --stall 0@0")
     expect printed.events == [
