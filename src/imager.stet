@@ -2,7 +2,7 @@
 import ./backward { BackwardPass }
 import ./deadline { Deadline }
 import ./holder { Holder }
-import ./messages { Cause, Envelope, Orders, Outbox, Respacing, Status, imager_id }
+import ./messages { Cause, Envelope, Location, Orders, Outbox, Respacing, Status, imager_id }
 import ./plan { Plan, are_helpers }
 import ./recording { Recording }
 import ./roster { Roster }
@@ -13,22 +13,29 @@ import ./timing { Ms, Timing, consume_ms }
 // The steps that a helper was last told to hold, each with the time since when it's been wanted.
 type Assignment = Map<Size, Ms>
 
+// How the imager stands with its helpers.
+type Standing =
+  // It plans on any that aren't benched, and takes the others back when their time is up.
+  | sharing
+  // The last one was benched with no snapshots kept, and none has come back since. So its plan is
+  // already that of a node that started alone.
+  | left_with_nothing
+  // The deadline made it finish alone.
+  | gave_up(at: Ms)
+
 pub type Imager {
   pub readonly pass: BackwardPass,
   pub readonly holder: Holder,
   pub readonly deadline: Deadline,
-  pub readonly has_given_up: Bool = false,  // Whether it's done with its helpers for good.
   pub readonly forward_ms: Ms = 0,  // The time before the last step was ready to be consumed.
   pub readonly waiting_ms: Ms = 0,  // The time since then in which the next step wasn't ready.
   consuming_ms: Ms = 0,
   plan: Plan,
   roster: Roster,
   timing: Timing,
-  assignments: Map<NodeId, Assignment>,
-  has_unnoted_steps: Bool = false,  // Whether the plan has yet to hear what its own slots have.
-  has_news: Bool = true,            // Whether the orders have to be worked out again.
-  // Whether its last helper was benched with no snapshots kept, and none has come back since.
-  has_started_over: Bool = false,
+  standing: Standing = :sharing,
+  assignments: Map<NodeId, Assignment>,  // One for each helper, even if it's benched.
+  has_news: Bool = true,                 // Whether the orders have to be worked out again.
 }
   claim @plan.has_room() and @pass.next <= @plan.cursor
   // The snapshots are always spaced for just the helpers that aren't benched.
@@ -44,9 +51,9 @@ pub type Imager {
   claim every method { @deadline == old @deadline }
   // Once it has given up, it never relies on a helper again.
   claim every method {
-    if old @has_given_up { @has_given_up }
+    if old @standing is :gave_up(_) { @standing == old @standing }
   }
-  claim if @has_given_up or @has_started_over {
+  claim if @standing is not :sharing {
     every node: NodeId { not @roster.has_active(node) }
   }
 
@@ -96,7 +103,15 @@ pub fn Imager.new(
   }
 }
 
+// Whether it's done with its helpers for good.
+pub fn Imager.has_given_up(self) -> Bool { @standing is :gave_up(_) }
+
+// Whether the run has any, even if they're all benched.
+fn Imager.has_helpers(self) -> Bool { not @assignments.is_empty() }
+
 pub fn Imager.receive(edit self, take envelope: Envelope, now: Ms, edit out: Outbox) {
+  claim @has_given_up() == (old self).has_given_up()
+
   // A helper's record is cleared when it delivers a snapshot, and by nothing else.
   claim every helper: NodeId {
     if envelope.message is :snapshot(_) and envelope.from == helper {
@@ -116,11 +131,11 @@ pub fn Imager.receive(edit self, take envelope: Envelope, now: Ms, edit out: Out
 }
 
 fn Imager.hear(edit self, helper: NodeId, status: Status, now: Ms, edit out: Outbox) {
-  claim @roster.forgives_nobody(old @roster)
+  claim @roster.forgives_nobody(old @roster) and @has_given_up() == (old self).has_given_up()
 
-  if @has_given_up or not @roster.hear(helper, status.sent_at, now) { return }
+  if @has_given_up() or not @roster.hear(helper, status.sent_at, now) { return }
   if @roster.readmit(helper, now) {
-    @has_started_over = false
+    @standing = :sharing
     @plan.set_helpers(@roster.active())
     @announce(helper, :returned, edit out)
   }
@@ -153,6 +168,7 @@ fn Imager.lasting_steps(self, helper: NodeId, status: Status) -> List<Size> {
 fn Imager.note_stalls(edit self, receiver: NodeId, senders: [NodeId], now: Ms, edit out: Outbox) {
   claim @roster.forgives_nobody(old @roster) and out.envelopes == old out.envelopes
   claim if (old @roster).is_fresh(now) { @roster.is_fresh(now) }
+  claim @has_given_up() == (old self).has_given_up()
 
   // Nothing more is planned on the sender of a stalled transfer.
   claim if receiver == imager_id or (old @roster).has_active(receiver) {
@@ -169,7 +185,8 @@ fn Imager.note_stalls(edit self, receiver: NodeId, senders: [NodeId], now: Ms, e
 }
 
 fn Imager.bench(edit self, helper: NodeId, cause: Cause, now: Ms, edit out: Outbox) {
-  claim @roster.forgives_nobody(old @roster)
+  proved require @roster.has_active(helper)
+  claim @roster.forgives_nobody(old @roster) and not @has_given_up()
   claim every node: NodeId {
     @roster.has_active(node) == (node != helper and (old @roster).has_active(node))
   }
@@ -179,7 +196,7 @@ fn Imager.bench(edit self, helper: NodeId, cause: Cause, now: Ms, edit out: Outb
   @roster.bench(helper, now)
   active = @roster.active()
   @plan.set_helpers(active)
-  @has_started_over = active.is_empty() and @plan.known().is_empty()
+  if active.is_empty() and @plan.known().is_empty() { @standing = :left_with_nothing }
   @announce(helper, cause, edit out)
 }
 
@@ -195,10 +212,60 @@ fn Imager.announce(edit self, node: NodeId, cause: Cause, edit out: Outbox) {
   }))
 }
 
+// One millisecond in the life of the imager.
+pub fn Imager.tick(edit self, now: Ms, edit out: Outbox) {
+  claim out.steps_computed == old out.steps_computed + Snapshot.advance.calls.size
+  claim if old @pass.next > 0 { @elapsed_ms() == (old self).elapsed_ms() + 1 }
+  claim old @pass.next - 1 <= @pass.next <= old @pass.next
+
+  // A helper that has been silent for too long is benched at once.
+  claim if old @pass.next > 0 { @roster.is_fresh(now) }
+
+  // It gives up when the time so far and the lone time for the rest reach the deadline.
+  claim if old @pass.next > 0 and not (old self).has_given_up() {
+    @has_given_up() == (now + @deadline.lone_ms[old @pass.next] >= @deadline.at)
+  }
+
+  // The orders that it sends, and those that it follows itself, are the plan's.
+  claim @sends_plan(old out, out)
+  claim every Holder.obey(_, orders, _, _) returned _ { @follows_plan(imager_id, orders) }
+
+  if @pass.is_finished() { return }
+  @note_own_steps(now)
+  @keep_deadline(now, edit out)
+  @bench_failing_helpers(now, edit out)
+  if @are_orders_due(now) { @give_orders(now, edit out) }
+  @holder.repeat_requests(now, edit out)
+  @work(edit out)
+}
+
+fn Imager.is_heartbeat(self, now: Ms) -> Bool { now % @timing.heartbeat() == 0 }
+
+// Tells the plan what the imager's own slots have, as a helper's status would. A new plan may order
+// a step that's already in a slot. That's noticed at a heartbeat, but the plan that's made on
+// giving up has no time to spare, and so is told in the very next millisecond.
+fn Imager.note_own_steps(edit self, now: Ms) {
+  has_changed = @holder.take_stock()
+  has_just_given_up = @standing is :gave_up(at) and now == at + 1
+  if has_changed or @is_heartbeat(now) or has_just_given_up {
+    if @plan.note_held(imager_id, @holder.last_held) { @has_news = true }
+  }
+}
+
+fn Imager.keep_deadline(edit self, now: Ms, edit out: Outbox) {
+  proved require @pass.next > 0
+  claim @has_given_up()
+    == ((old self).has_given_up() or now + @deadline.lone_ms[@pass.next] >= @deadline.at)
+
+  if not @has_given_up() and @deadline.is_pressing(now, @pass.next) {
+    @give_up_on_helpers(now, edit out)
+  }
+}
+
 // The helpers stay on the bench, since their statuses are ignored from here on. Their next orders
 // are empty, like those of any benched helper.
 fn Imager.give_up_on_helpers(edit self, now: Ms, edit out: Outbox) {
-  proved require @pass.next > 0
+  proved require @pass.next > 0, not @has_given_up()
 
   active = @roster.active()
   for at, helper in active {
@@ -210,67 +277,43 @@ fn Imager.give_up_on_helpers(edit self, now: Ms, edit out: Outbox) {
   }
 
   // If it's already partway through a lone node's plan, starting over would only repeat that work.
-  if not @has_started_over { @plan.start_over_alone(@pass.next) }
-  @has_given_up = true
+  if @standing is not :left_with_nothing { @plan.start_over_alone(@pass.next) }
+  @standing = :gave_up(now)
   @has_news = true
   out.events.push(:gave_up(@pass.next))
-
-  // The new plan may order a step that's already in a slot, and can't wait for a heartbeat to hear
-  // of that.
-  @has_unnoted_steps = true
 }
 
-// One millisecond in the life of the imager.
-pub fn Imager.tick(edit self, now: Ms, edit out: Outbox) {
-  claim out.steps_computed == old out.steps_computed + Snapshot.advance.calls.size
-  claim if old @pass.next > 0 { @elapsed_ms() == (old self).elapsed_ms() + 1 }
-  claim old @pass.next - 1 <= @pass.next <= old @pass.next
-
-  // A helper that has been silent for too long is benched at once.
-  claim if old @pass.next > 0 { @roster.is_fresh(now) }
-
-  // It gives up when the time so far and the lone time for the rest reach the deadline.
-  claim if old @pass.next > 0 and not old @has_given_up {
-    @has_given_up == (now + @deadline.lone_ms[old @pass.next] >= @deadline.at)
-  }
-
-  // The orders that it sends, and those that it follows itself, are the plan's.
-  claim @sends_plan(old out, out)
-  claim every Holder.obey(_, orders, _, _) returned _ { @follows_plan(imager_id, orders) }
-
-  if @pass.is_finished() { return }
-  is_heartbeat = now % @timing.heartbeat() == 0
-  has_changed = @holder.take_stock()
-  if replace(edit @has_unnoted_steps, false) or has_changed or is_heartbeat {
-    if @plan.note_held(imager_id, @holder.last_held) { @has_news = true }
-  }
-
-  if not @has_given_up and @deadline.is_pressing(now, @pass.next) {
-    @give_up_on_helpers(now, edit out)
-  }
-
-  // This step keeps the claim about giving up quick to prove.
-  prove @has_given_up or now + @deadline.lone_ms[old @pass.next] < @deadline.at
+// Those that have gone silent, or that the imager has waited too long for a snapshot from.
+fn Imager.bench_failing_helpers(edit self, now: Ms, edit out: Outbox) {
+  claim @roster.is_fresh(now) and @has_given_up() == (old self).has_given_up()
 
   while @roster.find_silent(now) is some(helper) { @bench(helper, :silent, now, edit out) }
   @note_stalls(imager_id, @holder.stalled_on(now), now, edit out)
-  is_reminder_due = is_heartbeat and not @assignments.is_empty()
-  if replace(edit @has_news, false) or is_reminder_due { @give_orders(is_heartbeat, now, edit out) }
-  @holder.repeat_requests(now, edit out)
-  @work(edit out)
 }
 
-// Orders are sent when they change, and again at each heartbeat in case they didn't arrive.
-fn Imager.give_orders(edit self, is_heartbeat: Bool, now: Ms, edit out: Outbox) {
+// Orders are sent when they change, and again at each heartbeat in case they didn't arrive. The
+// imager's own can't be lost, so a run with no helpers needs no reminders.
+fn Imager.are_orders_due(self, now: Ms) -> Bool {
+  @has_news or (@is_heartbeat(now) and @has_helpers())
+}
+
+fn Imager.give_orders(edit self, now: Ms, edit out: Outbox) {
   proved require @pass.next > 0
   claim @sends_plan(old out, out)
   claim every Holder.obey(_, orders, _, _) returned _ { @follows_plan(imager_id, orders) }
 
+  @has_news = false
   @plan.update(@pass.next)
   known = Frozen.of(@plan.known())
   @holder.obey(Orders { sent_at: now, wanted: @plan.wanted_on_imager(), known }, now, edit out)
-  if @assignments.is_empty() { return }
+  if @has_helpers() { @order_helpers(known, now, edit out) }
+}
 
+fn Imager.order_helpers(edit self, known: Frozen<List<Location>>, now: Ms, edit out: Outbox) {
+  proved require @plan.is_listed_by(known)
+  claim @sends_plan(old out, out)
+
+  is_heartbeat = @is_heartbeat(now)
   all_wanted = @plan.wanted_on_helpers()
   for helper, edit assignment in @assignments {
     invariant @sends_plan(old out, out)

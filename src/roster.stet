@@ -64,6 +64,7 @@ pub fn Roster.hear(edit self, helper: NodeId, sent_at: Ms, now: Ms) -> Bool {
 // An active helper that hasn't been heard from for too long.
 pub fn Roster.find_silent(self, now: Ms) -> NodeId? {
   claim if result is none { @is_fresh(now) }
+  claim if result is some(helper) { @has_active(helper) }
 
   for helper, member in @members {
     if member.benched_until is none and now - member.heard_at > @timing.patience() { return helper }

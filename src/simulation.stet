@@ -57,7 +57,7 @@ type Simulation {
   // Until it gives up, there's always the time to finish alone. So it never gives up too late, and
   // a run that keeps its helpers ends by the deadline.
   claim @imager.deadline.at == @imager.deadline.lone_ms[@setup.steps] * 3 / 2 + 1000
-  claim @imager.has_given_up
+  claim @imager.has_given_up()
     or @now + @imager.deadline.lone_ms[@imager.pass.next] <= @imager.deadline.at
 
 spec fn has_slots(node: Holder, slots: Int) -> Bool {
@@ -100,7 +100,7 @@ fn Simulation.tick(edit self) -> List<Event> {
   claim @steps_computed == old @steps_computed + Snapshot.advance.calls.size
 
   // It gives up neither early nor late: exactly the lone time for the steps to go is left.
-  claim if @imager.has_given_up and not old @imager.has_given_up {
+  claim if @imager.has_given_up() and not (old @imager).has_given_up() {
     @imager.deadline.at - old @now == @imager.deadline.lone_ms[old @imager.pass.next]
   }
 
@@ -109,7 +109,7 @@ fn Simulation.tick(edit self) -> List<Event> {
   while @network.next_arrival(@now) is some(envelope) { @deliver(envelope, edit out) }
 
   // A helper that was given up on may still get old orders. Its work counts, but isn't reported.
-  if @imager.has_given_up { out.events.clear() }
+  if @imager.has_given_up() { out.events.clear() }
 
   @imager.tick(@now, edit out)
   @most_slots_used = max(@most_slots_used, @imager.holder.slots_in_use())

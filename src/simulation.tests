@@ -352,7 +352,7 @@ fn history(setup: Setup) -> History {
     seen.held.push(simulation.finished_snapshots())
   }
 
-  expect not simulation.imager.has_given_up
+  expect not simulation.imager.has_given_up()
   seen
 }
 
