@@ -2,112 +2,35 @@
 // for, each from the cheapest snapshot that it knows of, and give a copy to whoever asks.
 import bitset { BitSet }
 import ./messages { Envelope, Location, Orders, Outbox, Status, imager_id }
+import ./slots { Content, Fetch, Slot, Slots }
 import ./snapshot { Scene, Snapshot }
 import ./sources { NodeId, Source }
 import ./timing { Ms, Timing, near_transfer_ms, step_ms }
 
-data Fetch { from: Location, started_at: Ms, asked_at: Ms }
-
 data Stretch { target: Size, source: Source }
-
-type Content = awaited(Fetch) | filled(Snapshot)
-
-// A stretch is computed in place, in the slot that will keep its last step. So a node has no
-// snapshots outside its slots, and one that arrives with no slot waiting for it is dropped.
-data Slot { target: Size, content: Content, worked_ms: Ms = 0 }
-
-fn Slot.step(self) -> Size? {
-  if @content is :filled(snapshot) { snapshot.step } else { none }
-}
-
-fn Slot.is_finished(self) -> Bool { @step() == @target }
-
-spec fn Slot.holds(self, step: Int) -> Bool {
-  @target == step and @content is :filled(snapshot) and snapshot.step == step
-}
-
-// It's the same stretch: it waits for the same snapshot, has just got that, or computes on from it.
-spec fn Slot.carries_on(self, had: Slot) -> Bool {
-  @target == had.target and match (had.content, @content) {
-    (:awaited(before), :awaited(now)) => now.from == before.from
-    (:awaited(before), :filled(now)) => now.step == before.from.step
-    (:filled(before), :filled(now)) => before.step <= now.step <= before.step + 1
-    (:filled(_), :awaited(_)) => false
-  }
-}
-
-fn Slot.needs_work(self) -> Bool { @step() is some(step) and step < @target }
-
-fn Slot.stalled_on(self, now: Ms, timing: Timing) -> NodeId? {
-  :awaited(fetch) = @content else return none
-  if now - fetch.started_at > timing.patience() { fetch.from.holder } else { none }
-}
-
-// It's waiting for a snapshot that's no longer where it was.
-fn Slot.is_stranded(self, known: [Location]) -> Bool {
-  @content is :awaited(fetch) and not known.has(fetch.from)
-}
-
-fn finished_steps(slots: [Slot]) -> List<Size> {
-  slots.filter_map(slot => if slot.is_finished() { slot.target } else { none })
-}
-
-// A node may have thousands of slots, but few are unfinished. This saves going through them all.
-data SlotIndex {
-  targets: BitSet = BitSet(),
-  busy: List<Size> = [],  // The position of each slot that may be unfinished, in order.
-}
-
-spec fn SlotIndex.describes(self, slots: [Slot]) -> Bool {
-  has_targets = every step: Size { @targets.has(step) == slots.any(slot => slot.target == step) }
-  has_unfinished = every at, slot in slots { slot.holds(slot.target) or @busy.has(at) }
-  has_targets and has_unfinished and @busy.all(at => at < slots.size)
-}
-
-fn SlotIndex.of(slots: [Slot]) -> SlotIndex {
-  claim result.describes(slots)
-
-  var index = SlotIndex {}
-  for at, slot in slots { index.add(at, slot) }
-
-  index
-}
-
-fn SlotIndex.add(edit self, at: Size, slot: Slot) {
-  @targets.add(slot.target)
-  if not slot.is_finished() { @busy.push(at) }
-}
 
 pub type Holder {
   pub readonly id: NodeId,
   pub readonly capacity: Size,
   timing: Timing,
   model: Frozen<Scene>,
-  slots: List<Slot> = [],
-  index: SlotIndex = SlotIndex {},
+  pub readonly slots: Slots = Slots(),
   known: Frozen<List<Location>> = Frozen.of([]),
   ordered_at: Ms = 0,
   fetch_times: Map<NodeId, Ms> = Map(),
-  pub readonly last_held: List<Size> = [],  // Its finished steps when it last took stock.
-  needs_stocktaking: Bool = false,          // Whether those may have changed since.
   reported_at: Ms? = none,
 }
   // No node exceeds its snapshot slots.
-  claim @slots.size <= @capacity
+  claim @slots.in_use.size <= @capacity
   claim every method { @capacity == old @capacity and @id == old @id }
-  claim @slots.all_distinct(slot => slot.target)
-  claim every slot in @slots {
+  claim every slot in @slots.in_use {
     if slot.content is :awaited(fetch) { fetch.from.holder != @id }
   }
 
-  // What it keeps to save time is never out of date.
-  claim @index.describes(@slots)
-  claim @needs_stocktaking or @last_held == finished_steps(@slots)
-
   // Whatever code starts a stretch, or starts one over, has to use the cheapest snapshot.
   claim every method {
-    every slot in @slots {
-      (old @slots).any(had => slot.carries_on(had)) or @starts_well(slot, old @slots)
+    every slot in @slots.in_use {
+      (old @slots.in_use).any(had => slot.carries_on(had)) or @starts_well(slot, old @slots.in_use)
     }
   }
 
@@ -117,54 +40,31 @@ pub fn Holder.new(id: NodeId, capacity: Size, timing: Timing, model: Frozen<Scen
   Holder { id, capacity, timing, model }
 }
 
-pub fn Holder.slots_in_use(self) -> Size { @slots.size }
+pub fn Holder.slots_in_use(self) -> Size { @slots.in_use.size }
 
-pub fn Holder.snapshot(self, step: Size) -> read Snapshot? {
-  claim if result is some(snapshot) { snapshot.step == step }
-
-  if not @index.targets.has(step) and @index.busy.all(at => @slots[at].step() != step) {
-    return none
-  }
-
-  // The latest slots are the likeliest to be asked for.
-  for slot in reverse @slots {
-    if slot.content is :filled(snapshot) and snapshot.step == step { return snapshot }
-  }
-
-  none
-}
-
-pub fn Holder.status(self, now: Ms) -> Status {
+fn Holder.status(self, now: Ms) -> Status {
+  proved require @slots.is_settled()
   claim every step: Size {
-    result.held.has(step) == @slots.any(slot => slot.holds(step))
+    result.held.has(step) == @slots.in_use.any(slot => slot.holds(step))
   }
 
   Status {
     sent_at: now,
     ordered_at: @ordered_at,
-    held: finished_steps(@slots),
+    held: @slots.finished(),
     stalled_on: @stalled_on(now),
   }
 }
 
-pub fn Holder.stalled_on(self, now: Ms) -> List<NodeId> {
-  @index.busy.filter_map(at => @slots[at].stalled_on(now, @timing))
-}
+pub fn Holder.stalled_on(self, now: Ms) -> List<NodeId> { @slots.stalled_on(now, @timing) }
 
 // Returns true if its finished steps have changed since the last call.
-pub fn Holder.take_stock(edit self) -> Bool {
-  claim @last_held == finished_steps(@slots) and result == (@last_held != old @last_held)
-
-  if not replace(edit @needs_stocktaking, false) { return false }
-  @index.busy.retain(at => not @slots[at].is_finished())
-  before = replace(edit @last_held, finished_steps(@slots))
-  before != @last_held
-}
+pub fn Holder.take_stock(edit self) -> Bool { @slots.take_stock() }
 
 pub fn Holder.receive(edit self, take envelope: Envelope, now: Ms, edit out: Outbox) {
   match take envelope.message {
     :orders(orders) => @obey(orders, now, edit out)
-    :fetch(step) => if @snapshot(step) is some(snapshot) {
+    :fetch(step) => if @slots.snapshot(step) is some(snapshot) {
       out.send(@id, envelope.from, :snapshot(snapshot))
     }
     :snapshot(snapshot) => @accept(envelope.from, snapshot, now)
@@ -177,10 +77,12 @@ pub fn Holder.obey(edit self, orders: Orders, now: Ms, edit out: Outbox) {
   claim if is_latest { @known == orders.known } else { identical(self, old self) }
 
   // Each stretch that it starts or starts over is from the cheapest snapshot that really exists.
-  claim every slot in @slots { (old @slots).has(slot) or @starts_well(slot, old @slots) }
+  claim every slot in @slots.in_use {
+    (old @slots.in_use).has(slot) or @starts_well(slot, old @slots.in_use)
+  }
 
   // It frees what isn't wanted, and leaves nothing out of orders that fit.
-  claim if is_latest { @slots.all(slot => orders.wanted.has(slot.target)) }
+  claim if is_latest { @slots.in_use.all(slot => orders.wanted.has(slot.target)) }
   claim if is_latest and orders.wanted.size <= @capacity {
     every target in orders.wanted { @has_slot_for(target) }
   }
@@ -191,69 +93,29 @@ pub fn Holder.obey(edit self, orders: Orders, now: Ms, edit out: Outbox) {
   @ordered_at = orders.sent_at
   @known = orders.known
 
-  // A stranded fetch starts over.
-  if @index.busy.any(at => @slots[at].is_stranded(orders.known)) {
-    @free(slot => slot.is_stranded(orders.known))
-  }
+  // A stranded fetch starts over, as a new stretch.
+  @slots.free_stranded(orders.known)
 
   // The sources are chosen before any snapshot is freed, since that one may be the cheapest.
   stretches = @choose_stretches(orders.wanted)
-  prove every stretch in stretches { @is_well_chosen(stretch.source, stretch.target, old @slots) }
-
-  // A stretch whose source is no longer wanted takes over its slot.
   wanted = BitSet.of(orders.wanted)
-  for stretch in stretches {
-    invariant every slot in @slots { (old @slots).has(slot) or @starts_well(slot, old @slots) }
+  @start_in_spare_slots(stretches, wanted, edit out)
+  @start_in_new_slots(stretches, wanted, now, edit out)
 
-    if not @has_taken_on(stretch.target) and @find_spare(stretch.source, wanted) is some(at) {
-      out.events.push(:rebuilding(@id, stretch.target, stretch.source))
-      @slots[at].target = stretch.target
-      @index = SlotIndex.of(@slots)
-      @needs_stocktaking = true
-    }
-  }
-
-  if not wanted.has_all(@index.targets) { @free(slot => not wanted.has(slot.target)) }
-  for at, stretch in stretches {
-    invariant if orders.wanted.size <= @capacity {
-      every target in orders.wanted {
-        @has_slot_for(target)
-          or any later in at..stretches.size { stretches[later].target == target }
-      }
-    }
-
-    proof pigeonhole(@slots, slot => slot.target, orders.wanted)
-    if @slots.size < @capacity and not @has_taken_on(stretch.target) {
-      slot = @start_stretch(stretch, now, edit out)
-      if slot.is_finished() { @needs_stocktaking = true }
-      @index.add(@slots.size, slot)
-      @slots.push(slot)
-    }
-  }
-}
-
-fn Holder.free(edit self, is_freed: fn(Slot) -> Bool) {
-  claim every slot in @slots { (old @slots).has(slot) and not is_freed(slot) }
-  claim every slot in old @slots { is_freed(slot) or @slots.has(slot) }
-
-  @slots.retain(slot => not is_freed(slot))
-  @index = SlotIndex.of(@slots)
-  @needs_stocktaking = true
+  // If it ran out of slots, they all have wanted steps. So orders that fit have no others.
+  proof pigeonhole(@slots.in_use, slot => slot.target, orders.wanted)
 }
 
 // A stretch for each wanted step that has no slot yet.
 fn Holder.choose_stretches(self, wanted: [Size]) -> List<Stretch> {
-  claim every stretch in result {
-    wanted.has(stretch.target) and @is_well_chosen(stretch.source, stretch.target, @slots)
-  }
-
+  claim @are_well_chosen(result) and result.all(stretch => wanted.has(stretch.target))
   claim every target in wanted {
     @has_slot_for(target) or result.any(stretch => stretch.target == target)
   }
 
   var stretches = List<Stretch>()
   for target in wanted {
-    if not @has_taken_on(target) {
+    if not @slots.has_target(target) {
       stretches.push(Stretch { target, source: @cheapest_source(target) })
     }
   }
@@ -261,15 +123,150 @@ fn Holder.choose_stretches(self, wanted: [Size]) -> List<Stretch> {
   stretches
 }
 
+// A stretch whose source is no longer wanted takes over its slot.
+fn Holder.start_in_spare_slots(edit self, stretches: [Stretch], wanted: BitSet, edit out: Outbox) {
+  proved require @are_well_chosen(stretches)
+  claim @only_retargets(old @slots.in_use, wanted)
+
+  for stretch in stretches {
+    invariant @only_retargets(old @slots.in_use, wanted)
+
+    if not @slots.has_target(stretch.target) and @find_spare(stretch.source, wanted) is some(at) {
+      out.events.push(:rebuilding(@id, stretch.target, stretch.source))
+      @slots.retarget(at, stretch.target)
+    }
+  }
+}
+
+// The other stretches each need a slot of their own, so the unwanted ones make way.
+fn Holder.start_in_new_slots(
+  edit self,
+  stretches: [Stretch],
+  wanted: BitSet,
+  now: Ms,
+  edit out: Outbox,
+) {
+  proved require @are_well_chosen(stretches), stretches.all(stretch => wanted.has(stretch.target))
+  claim every slot in @slots.in_use {
+    wanted.has(slot.target)
+      and ((old @slots.in_use).has(slot) or @starts_well(slot, old @slots.in_use))
+  }
+
+  claim every slot in old @slots.in_use { not wanted.has(slot.target) or @slots.in_use.has(slot) }
+  claim @slots_in_use() == @capacity or every stretch in stretches { @has_slot_for(stretch.target) }
+  claim out.envelopes.all(sent => sent.message is :fetch(_) or (old out.envelopes).has(sent))
+
+  @slots.free_unwanted(wanted)
+  for stretch in stretches {
+    if @slots_in_use() < @capacity and not @slots.has_target(stretch.target) {
+      @slots.add(@start_stretch(stretch, now, edit out))
+    }
+  }
+}
+
 // The slot that has this source, if it's no longer wanted for anything else.
 fn Holder.find_spare(self, source: Source, wanted: BitSet) -> Size? {
   if source.origin is not :own_slot { return none }
-  @slots.find_where(slot => slot.step() == source.step and not wanted.has(slot.target))
+  @slots.in_use.find_where(slot => slot.step() == source.step and not wanted.has(slot.target))
 }
 
-fn Holder.has_taken_on(self, step: Size) -> Bool { @index.targets.has(step) }
+fn Holder.start_stretch(self, stretch: Stretch, now: Ms, edit out: Outbox) -> Slot {
+  Stretch { target, source } = stretch
+  out.events.push(:rebuilding(@id, target, source))
+  content: Content = match source.origin {
+    :at_rest => :filled(Snapshot.at_rest(@model))
+    :own_slot => :filled(@slots.snapshot(source.step) else panic("it was chosen from the slots"))
+    :peer(holder) => {
+      out.send(@id, holder, :fetch(source.step))
+      :awaited(Fetch {
+        from: Location { step: source.step, holder },
+        started_at: now,
+        asked_at: now,
+      })
+    }
+  }
 
-pub spec fn Holder.has_slot_for(self, step: Int) -> Bool { @slots.any(slot => slot.target == step) }
+  Slot { target, content }
+}
+
+fn Holder.fetch_estimate(self, peer: NodeId) -> Ms {
+  @fetch_times.get(peer) else @timing.usual_fetch()
+}
+
+fn Holder.cheapest_source(self, target: Size) -> Source {
+  claim @is_well_chosen(result, target, @slots.in_use)
+
+  own: List<Source> = match @latest_own_step(target) {
+    some(step) => [Source { step, origin: :own_slot, fetch_ms: 0 }]
+    none => []
+  }
+
+  remote = @known.filter(place => place.holder != @id).map(place => {
+    Source {
+      step: place.step,
+      origin: :peer(place.holder),
+      fetch_ms: @fetch_estimate(place.holder),
+    }
+  })
+
+  sources.cheapest(own + remote, target)
+}
+
+// Of its own snapshots at or below a target, only the latest can be the cheapest.
+fn Holder.latest_own_step(self, target: Size) -> Size? {
+  claim if result is some(step) {
+    step <= target and @slots.in_use.any(slot => slot.step() == step)
+  }
+
+  claim every slot in @slots.in_use {
+    if slot.step() is some(step) and step <= target { result is some(latest) and step <= latest }
+  }
+
+  var latest: Size? = none
+  for slot in @slots.in_use {
+    if slot.step() is some(step) and step <= target { latest = max(step, latest else 0) }
+  }
+
+  latest
+}
+
+fn Holder.accept(edit self, peer: NodeId, take snapshot: Snapshot, now: Ms) {
+  started_at = @slots.fill(peer, snapshot) else return
+  @fetch_times[peer] = (@fetch_estimate(peer) + now - started_at) / 2
+}
+
+// A request or its answer may have been lost. It keeps asking until the imager changes the plan.
+pub fn Holder.repeat_requests(edit self, now: Ms, edit out: Outbox) {
+  claim out.envelopes.all(sent => sent.message is :fetch(_) or (old out.envelopes).has(sent))
+
+  @slots.ask_again(now, @timing, from => out.send(@id, from.holder, :fetch(from.step)))
+}
+
+pub fn Holder.work(edit self, edit out: Outbox) {
+  claim out.steps_computed == old out.steps_computed + Snapshot.advance.calls.size
+
+  if @slots.work() { out.steps_computed += 1 }
+}
+
+// One millisecond in the life of a helper.
+pub fn Holder.tick(edit self, now: Ms, edit out: Outbox) {
+  // In a large pool, most helpers have nothing to do in most milliseconds.
+  if @slots.is_busy() {
+    @work(edit out)
+    @repeat_requests(now, edit out)
+  }
+
+  if @take_stock() or @reported_at is not some(last) or now - last >= @timing.heartbeat() {
+    @reported_at = now
+    out.send(@id, imager_id, :status(@status(now)))
+  }
+}
+
+// The rest are the terms of the claims above.
+
+pub spec fn Holder.has_slot_for(self, step: Int) -> Bool {
+  @slots.in_use.any(slot => slot.target == step)
+}
 
 // The estimated time to fill a slot from a snapshot of this step, which is on this node.
 spec fn Holder.cost_from(self, step: Int, holder: NodeId, target: Int) -> Int {
@@ -323,110 +320,16 @@ spec fn Holder.is_well_chosen(self, source: Source, target: Int, had: [Slot]) ->
   }
 }
 
-fn Holder.start_stretch(self, stretch: Stretch, now: Ms, edit out: Outbox) -> Slot {
-  Stretch { target, source } = stretch
-  out.events.push(:rebuilding(@id, target, source))
-  content: Content = match source.origin {
-    :at_rest => :filled(Snapshot.at_rest(@model))
-    :own_slot => :filled(@snapshot(source.step) else panic("it was chosen from the slots"))
-    :peer(holder) => {
-      out.send(@id, holder, :fetch(source.step))
-      :awaited(Fetch {
-        from: Location { step: source.step, holder },
-        started_at: now,
-        asked_at: now,
-      })
-    }
-  }
-
-  Slot { target, content }
-}
-
-fn Holder.fetch_estimate(self, peer: NodeId) -> Ms {
-  @fetch_times.get(peer) else @timing.usual_fetch()
-}
-
-fn Holder.cheapest_source(self, target: Size) -> Source {
-  claim @is_well_chosen(result, target, @slots)
-
-  own: List<Source> = match @latest_own_step(target) {
-    some(step) => [Source { step, origin: :own_slot, fetch_ms: 0 }]
-    none => []
-  }
-
-  remote = @known.filter(place => place.holder != @id).map(place => {
-    Source {
-      step: place.step,
-      origin: :peer(place.holder),
-      fetch_ms: @fetch_estimate(place.holder),
-    }
-  })
-
-  sources.cheapest(own + remote, target)
-}
-
-// Of its own snapshots at or below a target, only the latest can be the cheapest.
-fn Holder.latest_own_step(self, target: Size) -> Size? {
-  claim if result is some(step) { step <= target and @slots.any(slot => slot.step() == step) }
-  claim every slot in @slots {
-    if slot.step() is some(step) and step <= target { result is some(latest) and step <= latest }
-  }
-
-  var latest: Size? = none
-  for slot in @slots {
-    if slot.step() is some(step) and step <= target { latest = max(step, latest else 0) }
-  }
-
-  latest
-}
-
-fn Holder.accept(edit self, peer: NodeId, take snapshot: Snapshot, now: Ms) {
-  from = Location { step: snapshot.step, holder: peer }
-  for at in @index.busy {
-    if @slots[at].content is :awaited(fetch) and fetch.from == from {
-      @fetch_times[peer] = (@fetch_estimate(peer) + now - fetch.started_at) / 2
-      @slots[at].content = :filled(snapshot)
-      @needs_stocktaking = true
-      return
-    }
+spec fn Holder.are_well_chosen(self, stretches: [Stretch]) -> Bool {
+  every stretch in stretches {
+    @is_well_chosen(stretch.source, stretch.target, @slots.in_use)
   }
 }
 
-// A request or its answer may have been lost. It keeps asking until the imager changes the plan.
-pub fn Holder.repeat_requests(edit self, now: Ms, edit out: Outbox) {
-  claim out.envelopes.all(sent => sent.message is :fetch(_) or (old out.envelopes).has(sent))
-
-  for at in @index.busy {
-    edit slot = @slots[at]
-    if edit slot.content is :awaited(fetch) and now - fetch.asked_at >= @timing.heartbeat() {
-      fetch.asked_at = now
-      out.send(@id, fetch.from.holder, :fetch(fetch.from.step))
-    }
-  }
-}
-
-// Spends one millisecond on the latest unfinished step, since that will be consumed first.
-pub fn Holder.work(edit self, edit out: Outbox) {
-  claim out.steps_computed == old out.steps_computed + Snapshot.advance.calls.size
-
-  at = @index.busy.max_by(at => (@slots[at].needs_work(), @slots[at].target)) else return
-  edit slot = @slots[at]
-  if not slot.needs_work() { return }
-  slot.worked_ms += 1
-  if slot.worked_ms == step_ms and edit slot.content is :filled(snapshot) {
-    snapshot.advance()
-    slot.worked_ms = 0
-    out.steps_computed += 1
-    if slot.is_finished() { @needs_stocktaking = true }
-  }
-}
-
-// One millisecond in the life of a helper.
-pub fn Holder.tick(edit self, now: Ms, edit out: Outbox) {
-  @work(edit out)
-  @repeat_requests(now, edit out)
-  if @take_stock() or @reported_at is not some(last) or now - last >= @timing.heartbeat() {
-    @reported_at = now
-    out.send(@id, imager_id, :status(@status(now)))
+// Each slot has what it had. Only an unwanted one has a new target, and is the best start for that.
+spec fn Holder.only_retargets(self, had: [Slot], wanted: BitSet) -> Bool {
+  @slots.in_use.size == had.size and every at, slot in @slots.in_use {
+    slot.content == had[at].content
+      and (slot == had[at] or (not wanted.has(had[at].target) and @starts_well(slot, had)))
   }
 }

@@ -28,7 +28,14 @@ fn Rig.wait(edit self, ms: Ms) {
   }
 }
 
-fn Rig.held(self) -> List<Size> { @holder.status(@now).held }
+// What it would report now. Taking stock of a copy leaves the real one's next report as it was.
+fn Rig.status(self) -> Status {
+  var holder = copy @holder
+  _ = holder.take_stock()
+  holder.status(@now)
+}
+
+fn Rig.held(self) -> List<Size> { @status().held }
 
 fn Rig.last_source(self) -> Source? {
   if @out.events.last() is some(:rebuilding(_, _, source)) { source } else { none }
@@ -42,7 +49,7 @@ test "it builds what it's asked for, the latest step first, and says so" {
   rig.wait(29)
   expect rig.held() == []
   rig.wait(1)
-  expect rig.held() == [3] and rig.holder.snapshot(3) == snapshot_of(3)
+  expect rig.held() == [3] and rig.holder.slots.snapshot(3) == snapshot_of(3)
   expect rig.out.envelopes.last()?.message is some(:status(status)) and status.held == [3]
   rig.wait(100)
   expect rig.held() == [2, 3] and rig.out.steps_computed == 5
@@ -71,7 +78,7 @@ test "it fetches a peer's snapshot, and drops any that it didn't ask for" {
   rig.order([6], known: [Location { step: 5, holder: 2 }])
   expect rig.out.envelopes == [Envelope { from: 1, to: 2, message: :fetch(5) }]
   rig.deliver(2, :snapshot(snapshot_of(4)))
-  expect rig.holder.snapshot(4) is none
+  expect rig.holder.slots.snapshot(4) is none
   rig.deliver(2, :snapshot(snapshot_of(5)))
   rig.deliver(2, :snapshot(snapshot_of(5)))
   rig.wait(10)
@@ -136,7 +143,7 @@ test "however its orders change, each step is built from the nearest one that it
 ) {
   var rig = Rig(3)
   for (steps, pause) in changes {
-    had = rig.holder.slots.filter_map(slot => slot.step())
+    had = rig.holder.slots.in_use.filter_map(slot => slot.step())
     wanted: List<Size> = Set.of(steps).keys().map(step => step)
     rig.out.events.clear()
     rig.order(wanted)
@@ -145,7 +152,7 @@ test "however its orders change, each step is built from the nearest one that it
       expect source.step == (had.filter(step => step <= target).max() else 0)
     }
 
-    expect rig.holder.slots.map(slot => slot.target).sorted() == wanted.sorted()
+    expect rig.holder.slots.in_use.map(slot => slot.target).sorted() == wanted.sorted()
     rig.wait(pause)
   }
 
@@ -176,18 +183,18 @@ test "it asks again at each heartbeat, and reports a stall when its patience run
   var rig = Rig(1)
   rig.order([9], known: [Location { step: 8, holder: 2 }])
   rig.wait(144)
-  expect rig.fetches_sent() == 6 and rig.holder.status(rig.now).stalled_on == []
+  expect rig.fetches_sent() == 6 and rig.status().stalled_on == []
   rig.wait(1)
-  expect rig.holder.status(rig.now).stalled_on == [2]
+  expect rig.status().stalled_on == [2]
   rig.deliver(2, :snapshot(snapshot_of(8)))
-  expect rig.holder.status(rig.now).stalled_on == []
+  expect rig.status().stalled_on == []
 }
 
 test "a snapshot from a peer that it didn't ask is dropped" {
   var rig = Rig(1)
   rig.order([6], known: [Location { step: 5, holder: 2 }])
   rig.deliver(3, :snapshot(snapshot_of(5)))
-  expect rig.holder.snapshot(5) is none
+  expect rig.holder.slots.snapshot(5) is none
 }
 
 test "with nothing new to say, it reports once a heartbeat" {

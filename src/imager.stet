@@ -248,7 +248,7 @@ fn Imager.note_own_steps(edit self, now: Ms) {
   has_changed = @holder.take_stock()
   has_just_given_up = @standing is :gave_up(at) and now == at + 1
   if has_changed or @is_heartbeat(now) or has_just_given_up {
-    if @plan.note_held(imager_id, @holder.last_held) { @has_news = true }
+    if @plan.note_held(imager_id, @holder.slots.finished()) { @has_news = true }
   }
 }
 
@@ -335,7 +335,7 @@ fn Imager.work(edit self, edit out: Outbox) {
   require not @pass.is_finished()
   claim identical(@plan, old @plan) and identical(out.envelopes, old out.envelopes)
 
-  snapshot = @holder.snapshot(@pass.next) else {
+  snapshot = @holder.slots.snapshot(@pass.next) else {
     if @pass.next == @pass.steps { @forward_ms += 1 } else { @waiting_ms += 1 }
     @holder.work(edit out)
     return

@@ -5,6 +5,7 @@ import ./imager { lift_deadline, listed_snapshots, move_deadline }
 import ./messages { Cause, Location, Respacing }
 import ./network { Percent }
 import ./recording { built_in_recording }
+import ./slots { really_finished }
 import ./sources { Source }
 import ./spacing { fewest_steps }
 
@@ -138,10 +139,13 @@ fn without_deadline(setup: Setup) -> Simulation {
 
 fn Simulation.finished_snapshots(self) -> List<Location> {
   var places = List<Location>()
-  for step in @imager.holder.status(@now).held { places.push(Location { step, holder: imager_id }) }
+  for step in really_finished(@imager.holder.slots) {
+    places.push(Location { step, holder: imager_id })
+  }
+
   for place in @helpers {
     some(helper) = place else continue
-    for step in helper.status(@now).held { places.push(Location { step, holder: helper.id }) }
+    for step in really_finished(helper.slots) { places.push(Location { step, holder: helper.id }) }
   }
 
   places
