@@ -1,5 +1,6 @@
 // Stands in for the work in the field, which happens before any node starts.
-import ./snapshot { Scene, Snapshot, pressure }
+import ./snapshot { Scene, pressure }
+import ./sound { Rows }
 import ./survey { Survey, Traces }
 import ./wave { surface, width }
 
@@ -68,12 +69,8 @@ fn Recording.with_own_sound(self) -> Frozen<List<List<Int>>> {
   }
 
   if not @is_raw { return @echoes }
-  var modeled = Snapshot.at_rest(@model), heard = List<List<Int>>()
-  for row in @echoes {
-    modeled.advance()
-    heard.push(List.filled_by(width, column => row[column] + modeled.wave.now[surface + column]))
-  }
-
+  var heard = copy @echoes.value
+  sound.add(edit heard, @model, times: 1)
   Frozen.of(heard)
 }
 
@@ -90,32 +87,21 @@ pub proof fn raw_traces_are_written_as_given(survey: Survey, recording: Recordin
 }
 
 // The real rock's surface pressures less the model's, after each step.
-fn differences(real: Frozen<Scene>, model: Frozen<Scene>, steps: Size) -> List<List<Int>> {
-  var heard = Snapshot.at_rest(real), modeled = Snapshot.at_rest(model)
-  var echoes = List<List<Int>>()
-  for done in 0..steps {
-    invariant heard.step == done and modeled.step == done and echoes.size == done
-
-    heard.advance()
-    modeled.advance()
-    echoes.push(List.filled_by(width, column => {
-      heard.wave.now[surface + column] - modeled.wave.now[surface + column]
-    }))
-  }
-
-  echoes
+fn differences(real: Frozen<Scene>, model: Frozen<Scene>, steps: Size) -> Rows {
+  var rows = sound.of(real, steps)
+  sound.add(edit rows, model, times: -1)
+  rows
 }
 
 // Each value less the model's surface pressure. Where no receiver was listening, there's no echo.
-fn without_own_sound(traces: Traces, model: Frozen<Scene>, steps: Size) -> List<List<Int>> {
-  var modeled = Snapshot.at_rest(model), echoes = List<List<Int>>()
-  for done in 0..steps {
-    modeled.advance()
-    echoes.push(List.filled_by(width, column => {
-      heard = traces[column].get(done) else return 0
-      heard - modeled.wave.now[surface + column]
-    }))
+fn without_own_sound(traces: Traces, model: Frozen<Scene>, steps: Size) -> Rows {
+  var rows = sound.of(model, steps)
+  for at, edit row in rows {
+    row = List.filled_by(width, column => {
+      heard = traces[column].get(at) else return 0
+      heard - row[column]
+    })
   }
 
-  echoes
+  rows
 }
