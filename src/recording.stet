@@ -38,6 +38,7 @@ pub fn Recording.new(survey: Survey, steps: Size) -> Recording {
     :simulated(real) => differences(real, survey.model, steps)
     :given(traces) if survey.is_raw => without_own_sound(traces, survey.model, steps)
     :given(traces) => List.filled_by(steps, at => traces.map(trace => Int(trace.get(at) else 0)))
+    :absent => sound.silence(steps)
   }
 
   Recording {
@@ -82,7 +83,7 @@ spec fn Recording.own_sound(self, step: Int, column: Int) -> Int {
 // For a survey with `raw` and `echo` lines, `--echoes` prints the given values and no others.
 pub proof fn raw_traces_are_written_as_given(survey: Survey, recording: Recording) {
   require survey.is_raw, recording.is_of(survey, recording.steps())
-  require survey.echoes is :given(traces) and traces.any(trace => trace.size > 0)
+  require survey.echoes is :given(_)
   claim survey.gives(recording.as_written(), recording.steps())
 }
 

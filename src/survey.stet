@@ -2,27 +2,22 @@
 import ./rock { Patch, painted, unpainted }
 import ./shots { Shot, Shots }
 import ./snapshot { Scene, pressure }
-import ./wave { Column, Rock, surface, width }
+import ./wave { Column, surface, width }
 
 pub type Echo = Int where -999_999_999 <= it <= 999_999_999
 
 // What was recorded at each column, after step 1, step 2 and so on.
 pub type Traces = List<List<Echo>> where it.size == width
 
-pub type Echoes = simulated(real: Frozen<Scene>) | given(Traces)
+pub type Echoes =
+  | simulated(real: Frozen<Scene>)  // From firing the same shots into the real rock.
+  | given(Traces)
+  | absent  // The survey has no `real` or `echo` line.
 
 pub data Survey {
   model: Frozen<Scene>,
   echoes: Echoes,
   is_raw: Bool = false,  // Its traces have the shots' own sound in them.
-}
-
-// Its echoes come from firing the same shots into the real rock.
-pub fn Survey.simulated(model: Rock, real: Rock, shots: Shots) -> Survey {
-  Survey {
-    model: Frozen.of(Scene { rock: model, shots }),
-    echoes: :simulated(Frozen.of(Scene { rock: real, shots })),
-  }
 }
 
 // The echo that's heard at a column of the surface, without the sound of the shot itself.
@@ -35,6 +30,7 @@ pub spec fn Survey.echo(self, step: Int, column: Int) -> Int {
     } else {
       0
     }
+    :absent => 0
   }
 }
 
@@ -49,11 +45,7 @@ pub spec fn Survey.gives(self, written: [List<Int>], steps: Int) -> Bool {
 // How many values `--echoes` prints for a column. A raw survey's `echo` lines aren't filled out,
 // since any value would be played back once the model was edited.
 pub fn Survey.written_length(self, column: Column, steps: Size) -> Size {
-  if @is_raw and @echoes is :given(traces) and traces.any(trace => not trace.is_empty()) {
-    min(traces[column].size, steps)
-  } else {
-    steps
-  }
+  if @is_raw and @echoes is :given(traces) { min(traces[column].size, steps) } else { steps }
 }
 
 // A level layer that's broken by a fault, above a dipping one.
@@ -76,5 +68,9 @@ pub fn Survey.built_in(steps: Size) -> Survey {
     Shot { step: at * steps_per_shot, column: shot_columns[at % shot_columns.size] }
   }))
 
-  Survey.simulated(unpainted(), painted(unpainted(), built_in_layers), shots)
+  real = Scene { rock: painted(unpainted(), built_in_layers), shots }
+  Survey {
+    model: Frozen.of(Scene { rock: unpainted(), shots }),
+    echoes: :simulated(Frozen.of(real)),
+  }
 }

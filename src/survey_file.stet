@@ -2,7 +2,7 @@
 import ./rock { Patch, painted, unpainted }
 import ./shots { Shot, Shots }
 import ./snapshot { Scene }
-import ./survey { Echo, Survey }
+import ./survey { Echo, Echoes, Survey }
 import ./wave { Column, Row, Stiffness, width }
 
 // A shot may start in any step of the longest run.
@@ -84,18 +84,19 @@ fn Draft.add_trace(edit self, words: [[u8]]) {
   @traces[column] = words[1..].map(word => read_value(word))
 }
 
-// The real rock is painted over the finished model, wherever its lines came in the file.
 fn Draft.survey(self) -> Survey {
-  model = painted(unpainted(), @model)
-  shots = Shots(@shots)
-  if not @real.is_empty() {
-    return Survey { ..Survey.simulated(model, painted(model, @real), shots), is_raw: @is_raw }
-  }
+  model = Scene { rock: painted(unpainted(), @model), shots: Shots(@shots) }
+  Survey { echoes: @echoes(model), model: Frozen.of(model), is_raw: @is_raw }
+}
 
-  Survey {
-    model: Frozen.of(Scene { rock: model, shots }),
-    echoes: :given(List.filled_by(width, column => @traces.get(column) else [])),
-    is_raw: @is_raw,
+// The real rock is painted over the finished model, wherever its lines came in the file.
+fn Draft.echoes(self, model: Scene) -> Echoes {
+  if not @real.is_empty() {
+    :simulated(Frozen.of(Scene { ..model, rock: painted(model.rock, @real) }))
+  } else if not @traces.is_empty() {
+    :given(List.filled_by(width, column => @traces.get(column) else []))
+  } else {
+    :absent
   }
 }
 

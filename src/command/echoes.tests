@@ -77,6 +77,13 @@ test "with no raw line, the given echoes are printed plainly and filled out with
   })
 }
 
+test "with no real or echo line, every column is printed as zeros" with scenarios {
+  with_tool(() => {
+    expect run_survey("shot 0 40", "--steps 3 --echoes")
+      == CommandResult { exit_code: 0, stdout: every_column(Map(), steps: 3) }
+  })
+}
+
 test "--echoes prints only the receivers of a raw survey, in column order" with scenarios {
   survey = "echo 44 0 5 7 -2 9 9\nraw\nshot 0 40\necho 40 -100 -700\necho 3 0\n"
   with_tool(() => {
