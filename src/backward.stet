@@ -2,6 +2,7 @@
 // first. Wherever they meet the forward wave of the same step, something must have reflected it.
 part proofs/backward
 
+import ./echo_lines
 import ./recording { Recording }
 import ./snapshot { Snapshot, pressure }
 import ./survey { Survey }

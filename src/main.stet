@@ -1,5 +1,6 @@
 import cli
 import io
+import ./echo_lines
 import ./loudness { TooLoud, is_quiet, is_quiet_played_back }
 import ./network { Faults, Percent }
 import ./outage { Outage }
@@ -60,16 +61,40 @@ fn Options.setup(self) -> Setup {
   }
 }
 
-fn read_survey(file: cli.File, steps: Size) -> Recording {
+// A survey, and the echoes that it comes to in the steps of this run.
+data Fieldwork { survey: Survey, recording: Recording }
+
+fn built_in_survey(steps: Size) -> Fieldwork {
+  survey = Survey.built_in(steps)
+  Fieldwork { recording: Recording(survey, steps), survey }
+}
+
+fn read_survey(file: cli.File, steps: Size) -> Fieldwork {
   claim if succeeds {
-    is_quiet(result.model, steps) and is_quiet_played_back(result)
+    is_quiet(result.recording.model, steps) and is_quiet_played_back(result.recording)
   }
 
   survey = survey_file.parse(io.read(file.path()))
-  loudness.record_if_quiet(survey, steps)
+  Fieldwork { recording: loudness.record_if_quiet(survey, steps), survey }
 }
 
 fn refusal(file: cli.File, why: LogLine) -> u8 { io.report(2, "backwave: {file}: {why}") }
+
+// Each job keeps only what it needs, since a survey can be large.
+type Job = print_echoes(traces: List<List<Int>>) | image(Recording)
+
+fn Options.job(self, take fieldwork: Fieldwork) -> Job {
+  proved require fieldwork.recording.is_of(fieldwork.survey, @steps)
+
+  Fieldwork { survey, recording } = take fieldwork
+  if @echoes { :print_echoes(echo_lines.traces(survey, recording)) } else { :image(recording) }
+}
+
+fn print_echoes(traces: [List<Int>], print: fn([u8]) fails io.Error) uses nothing {
+  for column, trace in traces {
+    if not trace.is_empty() { print(report.echo_line(column, trace)) }
+  }
+}
 
 // It can't read the clock or anything else outside, so the report depends on its arguments alone.
 fn run(options: Options, recording: Recording, print: fn([u8]) fails io.Error) uses nothing {
@@ -92,14 +117,6 @@ fn run(options: Options, recording: Recording, print: fn([u8]) fails io.Error) u
     given.steps <= 100_000 and options.nodes <= 1000 and options.nodes * given.slots <= 20_000
   }
 
-  if options.echoes {
-    for column, trace in recording.as_written() {
-      if not trace.is_empty() { print(report.echo_line(column, trace)) }
-    }
-
-    return
-  }
-
   setup = options.setup()
   outcome = simulation.run(setup, recording, (now, event) => {
     if options.trace or event is :respaced(_) | :gave_up(_) { print(report.event_line(now, event)) }
@@ -116,7 +133,7 @@ fn main() -> u8 {
   claim if read_survey failed _ { result == 2 and io.with_stdout never called }
 
   options = cli.read<Options>("backwave") catch e { return cli.report(e) }
-  recording = if options.survey is some(file) {
+  fieldwork = if options.survey is some(file) {
     read_survey(file, options.steps) catch e {
       return match e {
         io.Error(error) => io.report(2, "backwave: can't read the survey: {error}")
@@ -125,10 +142,14 @@ fn main() -> u8 {
       }
     }
   } else {
-    Recording(Survey.built_in(options.steps), options.steps)
+    built_in_survey(options.steps)
   }
 
-  io.with_stdout(print => run(options, recording, print)) catch e {
+  job = options.job(fieldwork)
+  io.with_stdout(print => match job {
+    :print_echoes(traces) => print_echoes(traces, print)
+    :image(recording) => run(options, recording, print)
+  }) catch e {
     return io.report(3, "backwave: the output is incomplete: {e}")
   }
 

@@ -12,7 +12,7 @@ test "given echoes are filled out with zeros, and cut off after the last step" {
 }
 
 // The shot's own sound is -100, -750 and -3628 at column 40, and 0, -37 and -299 on either side.
-fn raw_survey() -> Survey {
+pub fn raw_survey() -> Survey {
   var traces = List.filled(width, List<Echo>())
   traces[40] = [-100, 0, 7, 999_999_999]
   traces[41] = [5, 0]
@@ -23,18 +23,4 @@ test "the shot's own sound is taken out of each raw value, even a 0, and nowhere
   echoes = Recording(raw_survey(), 3).echoes
   expect echoes.map(row => (row[40], row[41])) == [(0, 5), (750, 37), (3635, 0)]
   expect echoes.all(row => row.count(echo => echo != 0) <= 2 and row[39] == 0)
-}
-
-test "a raw survey's echoes are written as given, up to the last step, and nowhere else" {
-  var expected = List.filled(width, List<Int>())
-  expected[40] = [-100, 0, 7]
-  expected[41] = [5, 0]
-  expect Recording(raw_survey(), 3).as_written() == expected
-}
-
-test "with no raw line, every column is written in full" {
-  var expected = List.filled(width, List.filled(3, 0))
-  expected[40] = [-100, 0, 7]
-  expected[41] = [5, 0, 0]
-  expect Recording(Survey { ..raw_survey(), is_raw: false }, 3).as_written() == expected
 }

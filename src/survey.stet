@@ -2,7 +2,7 @@
 import ./rock { Patch, painted, unpainted }
 import ./shots { Shot, Shots }
 import ./snapshot { Scene, pressure }
-import ./wave { Column, surface, width }
+import ./wave { surface, width }
 
 pub type Echo = Int where -999_999_999 <= it <= 999_999_999
 
@@ -40,12 +40,6 @@ pub spec fn Survey.gives(self, written: [List<Int>], steps: Int) -> Bool {
     trace.size == min(traces[column].size, steps)
       and every at, value in trace { value == traces[column][at] }
   }
-}
-
-// How many values `--echoes` prints for a column. A raw survey's `echo` lines aren't filled out,
-// since any value would be played back once the model was edited.
-pub fn Survey.written_length(self, column: Column, steps: Size) -> Size {
-  if @is_raw and @echoes is :given(traces) { min(traces[column].size, steps) } else { steps }
 }
 
 // A level layer that's broken by a fault, above a dipping one.

@@ -24,7 +24,9 @@ pub proof fn written_echoes_give_the_same_image(
 ) {
   require edited.model == original.model and edited.is_raw == original.is_raw
   require a.is_of(original, a.steps()), b.is_of(edited, a.steps())
-  claim if edited.gives(a.as_written(), a.steps()) { has_same_image(a, b, a.steps()) }
+  claim if edited.gives(echo_lines.traces(original, a), a.steps()) {
+    has_same_image(a, b, a.steps())
+  }
 }
 
 spec fn has_same_image(a: Recording, b: Recording, used: Int) -> Bool {
