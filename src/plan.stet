@@ -199,7 +199,15 @@ pub fn Plan.update(edit self, cursor: Size) {
   claim @is_under_way()
 
   @free_consumed(cursor)
-  while @gap_to_split() is some(gap) { @split(gap) }
+
+  // Respacing a large pool takes thousands of splits, so the marks are only counted once.
+  var lent = @lent_marks()
+  while @gap_to_split(lent) is some(gap) {
+    invariant lent == count_among(@marks, @lenders)
+
+    @split(gap)
+    lent += 1
+  }
 
   @order_ready_marks()
 }
@@ -228,18 +236,17 @@ fn Plan.order_ready_marks(edit self) {
 
 // The most urgent gap that can have another snapshot now. That snapshot keeps its slot while all
 // the gaps above it are reversed, so it mustn't take one that any of them is counting on.
-fn Plan.gap_to_split(self) -> Gap? {
-  proved require @has_room()
+fn Plan.gap_to_split(self, lent: Size) -> Gap? {
+  proved require @has_room(), lent == count_among(@marks, @lenders)
   claim match result {
     some(gap) => @can_split(gap)
     none => @length_at(@marks.size) == 0
   }
 
   proof slots_add_up(@marks, @lenders, @slots_per_node)
-  var lent_below = @lent_marks()
-  if lent_below == @total_slots() { return none }
+  if lent == @total_slots() { return none }
 
-  var chosen: Gap? = none
+  var chosen: Gap? = none, lent_below: Int = lent
   for index in reverse 0..@marks.size + 1 {
     invariant lent_below == @lent_below(min(index, @marks.size))
     invariant if chosen is some(best) { @can_split(best) }
@@ -267,6 +274,7 @@ fn Plan.slack_ms(self, gap: Gap) -> Int {
 fn Plan.split(edit self, gap: Gap) {
   proved require @has_room(), @can_split(gap)
   claim @has_room() and @cursor == old @cursor and @lenders == old @lenders
+  claim count_among(@marks, @lenders) == count_among(old @marks, @lenders) + 1
 
   step = gap.base + spacing.first_stride(gap.length, gap.room)
   @marks.insert(gap.index, Mark { step, holder: @choose_holder(gap, step), room: gap.room - 1 })
