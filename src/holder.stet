@@ -100,6 +100,13 @@ pub fn Holder.obey(edit self, orders: Orders, now: Ms, edit out: Outbox) {
   stretches = @choose_stretches(orders.wanted)
   wanted = BitSet.of(orders.wanted)
   @start_in_spare_slots(stretches, wanted, edit out)
+
+  // It has the snapshots that it began with, so what's cheapest now was cheapest then.
+  prove have_same_snapshots(@slots.in_use, old @slots.in_use)
+  prove every slot in @slots.in_use {
+    (old @slots.in_use).has(slot) or @starts_well(slot, old @slots.in_use)
+  }
+
   @start_in_new_slots(stretches, wanted, now, edit out)
 
   // If it ran out of slots, they all have wanted steps. So orders that fit have no others.
@@ -129,8 +136,6 @@ fn Holder.start_in_spare_slots(edit self, stretches: [Stretch], wanted: BitSet, 
   claim @only_retargets(old @slots.in_use, wanted)
 
   for stretch in stretches {
-    invariant @only_retargets(old @slots.in_use, wanted)
-
     if not @slots.has_target(stretch.target) and @find_spare(stretch.source, wanted) is some(at) {
       out.events.push(:rebuilding(@id, stretch.target, stretch.source))
       @slots.retarget(at, stretch.target)
@@ -331,5 +336,11 @@ spec fn Holder.only_retargets(self, had: [Slot], wanted: BitSet) -> Bool {
   @slots.in_use.size == had.size and every at, slot in @slots.in_use {
     slot.content == had[at].content
       and (slot == had[at] or (not wanted.has(had[at].target) and @starts_well(slot, had)))
+  }
+}
+
+spec fn have_same_snapshots(a: [Slot], b: [Slot]) -> Bool {
+  every step: Size {
+    a.any(slot => slot.step() == step) == b.any(slot => slot.step() == step)
   }
 }

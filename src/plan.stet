@@ -203,8 +203,6 @@ pub fn Plan.update(edit self, cursor: Size) {
   // Respacing a large pool takes thousands of splits, so the marks are only counted once.
   var lent = @lent_marks()
   while @gap_to_split(lent) is some(gap) {
-    invariant lent == count_among(@marks, @lenders)
-
     @split(gap)
     lent += 1
   }

@@ -54,7 +54,7 @@ fn finished_steps(slots: [Slot]) -> List<Size> {
 data SlotIndex {
   targets: BitSet = BitSet(),
   busy: List<Size> = [],     // The position of each slot that may be unfinished, in order.
-  is_rebuilt: Bool = false,  // Whether that has happened since stock was last taken.
+  is_rebuilt: Bool = false,  // Whether it was made afresh since stock was last taken.
 }
 
 spec fn SlotIndex.describes(self, slots: [Slot]) -> Bool {
@@ -106,6 +106,7 @@ pub fn Slots.take_stock(edit self) -> Bool {
   before != @stock
 }
 
+// The steps that are finished, which can only be read once stock has been taken.
 pub fn Slots.finished(self) -> [Size] {
   proved require @is_settled()
   claim every step: Size { result.has(step) == @in_use.any(slot => slot.holds(step)) }
@@ -120,9 +121,8 @@ pub fn Slots.has_target(self, step: Size) -> Bool { @index.targets.has(step) }
 pub fn Slots.snapshot(self, step: Size) -> read Snapshot? {
   claim if result is some(snapshot) { snapshot.step == step }
 
-  // The imager asks for its next step in every millisecond that it waits, so a miss has to be
-  // quick. A slot can only have a step if that's its target, or if it's busy and passing through
-  // it.
+  // A miss has to be quick, since the imager asks in every millisecond that it waits. A slot only
+  // has a step that's its target, or that it's busy passing through.
   if not @has_target(step) and @index.busy.all(at => @in_use[at].step() != step) { return none }
 
   // The latest slots are the likeliest to be asked for.
