@@ -33,7 +33,6 @@
 13. Sound moves at most one row or column a step, and never from one side to the other.
 
 ## Other rules
-- A forward step takes 10 ms on any node, and consuming one takes 20. A node does one at a time.
 - The wave at rest, step 0, takes no slot, since any node can make it. Nor do the image and the
   imager's own backward wave. Every node knows the survey, even after a restart, at no cost in slots
   or simulated time.
@@ -43,28 +42,20 @@
   the holder. A tie goes to the later snapshot. The choice is made when the stretch starts.
 - A stretch can start from a snapshot that its node has just been told to free, and then takes over
   that slot.
-- Repeated steps are all the forward steps that any node computed, less `--steps`. They include
-  work that a crash or a new plan threw away, and leave out recording the echoes, taking the
-  shots' own sound out of them and checking their loudness.
-- The forward pass lasts until the imager has the last step. Waiting is any later time in which it
-  doesn't have the next one, even if it's computing that itself.
-- Nodes repeat themselves at a heartbeat of 4 × latency + 20 ms. After six, a silent helper counts as
-  crashed and a transfer as stalled. Anything shorter is waited out. The report names whichever the
-  imager noticed first, so a crash can show as a stall, and lost messages as either.
-- A helper that restarts sooner than that is said to have lost its snapshots, if it had any, and
-  they're respaced. That's never said of a helper that didn't crash.
-- A stall benches its sender, or its receiver if the sender is the imager. A benched helper's
-  snapshots are dropped. The first bench lasts 24 heartbeats, and each is twice the last until the
-  helper delivers a snapshot to the imager.
+- The repeated steps include work that a crash or a new plan threw away. They leave out recording
+  the echoes, taking the shots' own sound out of them and checking their loudness.
+- A silence or a stall of up to six heartbeats is waited out. After that, the report names whichever
+  the imager noticed first, so a crash can show as a stall, and lost messages as either.
+- A helper that didn't crash is never said to have lost its snapshots.
+- A stall benches its sender, or its receiver if the sender is the imager. The first bench lasts 24
+  heartbeats, and each is twice the last until the helper delivers a snapshot to the imager.
 - Respacing keeps the surviving snapshots, unless a long gap above them needs their slots.
-- Helpers learn that they've been given up on by the network, from orders to hold nothing. What they
-  compute until then counts in the repeated steps, but `--trace` doesn't show it.
+- Helpers learn that they've been given up on by the network, from orders to hold nothing, and
+  compute until then.
 - The lines about respacing and giving up write counts with commas, as in `2,000 steps to go`.
 - A fault that starts after the run has ended does nothing. Its start and its length can each be up
   to 2^56 ms.
 - A size that doesn't fit in 64 bits is refused as "out of range", without naming the limit.
-- The rock is always 80 by 40 cells. The picture leaves out the margins and amplifies the deeper
-  rows, while `--numbers` and the checksum cover every cell as it is.
 - A survey's numbers may have a sign or leading zeros. Its keywords are in lower case, and a comment
   can't follow them on a line. A comment needn't be UTF-8, and a byte-order mark is skipped.
 - Shots and echoes beyond `--steps` have to be written correctly, and such a shot counts as a

@@ -33,6 +33,7 @@ expect_checksum $usual
 
 # The example in README.md. A change to the plan may move these figures, and then both have to change.
 expect_checksum $usual --crash 2@8000 --stall 3@12000+500
+sed -n '/^    8125 ms/,/^    slots used/s/^    //p' "$(dirname "$0")/../README.md" | diff - out
 grep -v '^[|+]' out > figures
 diff - figures <<END
 8125 ms: node 2 went silent with 508 steps to go; kept 19 snapshots, and respaced for 18 slots

@@ -37,6 +37,9 @@ END
 grep -q '^checksum        159c12660d0f8b36$' sill
 grep -Fqx '|            :--=+++++***##%@@@%%@%%@@@%%#***++++==-:            |' sill
 
+# A short preview draws a false layer in row 19, which is the picture's eighth.
+"$PROGRAM" --survey sill.txt --harder --steps 60 | sed -n 9p | grep -q '@@@@@@@@'
+
 grep -v '^real' sill.txt > field.txt
 "$PROGRAM" --survey sill.txt --echoes >> field.txt
 "$PROGRAM" --survey field.txt --harder | diff sill -

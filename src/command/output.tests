@@ -57,6 +57,16 @@ test "it says when it respaces, and why" with scenarios {
   })
 }
 
+test "a quick restart that loses only unfinished work costs time, but prints no line"
+    with scenarios {
+  with_tool(() => {
+    command = "--steps 60 --nodes 4 --slots 3"
+    restarted = printout_of("{command} --crash 1@100+1")
+    expect restarted.events == [] and restarted.figures.has("total time      2049 ms")
+    expect printout_of(command).figures.has("total time      1928 ms")
+  })
+}
+
 test "--trace shows where each stretch comes from" with scenarios {
   with_tool(() => {
     printed = printout_of("--steps 3 --nodes 2 --slots 2 --trace")
